@@ -1,0 +1,20 @@
+# Notes
+
+## Open questions about the spec
+- **Who names the emergency landing spots?** The spec doesn't say. Here they're part of the planned
+  route, at least one for each leg, since only the drone knows where it would divert to.
+- **Where does a path to a spot begin?** An emergency can come anywhere on a leg, so every straight
+  path from any point of the leg counts, and not just those from its ends.
+- **Where do tiles come from?** Here they're files in a folder, and the operator revises a tile by
+  replacing its file. A copy is current if it has the same size and SHA-256 as that file.
+- **Must drones sign in?** The spec asks for no sign-in, so there's none. Whoever can reach the port
+  can read the tiles, and whoever can read a drone's traffic can forge the server's answers.
+
+## Rules that must always hold
+1. No tile that the corridor touches is overlooked, even if it only touches at a corner.
+2. A drone is told that it's ready only if it has a verified, current copy of every such tile.
+3. A drone that isn't ready is told exactly which legs are uncovered.
+4. A tile that's revised during loading is loaded again, if there's time and room.
+5. A drone is never told to discard a tile that its route needs.
+6. A drone is never sent a tile that it has no room for.
+7. A lost, repeated, late or stranger's datagram never breaks any of these.
