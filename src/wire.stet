@@ -1,0 +1,72 @@
+// The datagrams that PROTOCOL.md describes.
+must not panic
+
+import cursor
+
+pub const max_datagram_size = 1200
+
+const magic = "FC\x01"  // The last byte is the protocol's version.
+const token_size = 16
+
+// Names a session. In a hello and its welcome, it's a number that the drone chose.
+pub type Token = [u8; token_size]
+
+// What a drone sends.
+pub type Request = hello
+
+// What the server sends.
+pub type Answer = welcome(Token)
+
+pub data Envelope { token: Token, request: Request }
+
+// A hello is padded to the size of its welcome, so that forging one can't multiply a flood.
+const hello_padding = token_size
+
+data Malformed {}
+
+// Returns none for anything that isn't a drone's datagram, including another server's answer.
+pub fn parse(datagram: [u8]) -> Envelope? {
+  var input = cursor.new(try datagram.strip_prefix(magic))
+  envelope = read_envelope(edit input) catch _ { return none }
+  if input.is_at_end() { envelope } else { none }
+}
+
+fn read_envelope(edit input: cursor.Cursor) -> Envelope {
+  kind = input.u8()
+  var token = [u8(0); token_size]
+  for edit byte in token { byte = input.u8() }
+
+  request: Request = match kind {
+    0x01 => {
+      _ = input.bytes(hello_padding)
+      :hello
+    }
+    else => fail Malformed {}
+  }
+
+  Envelope { token, request }
+}
+
+pub fn encode(token: Token, answer: Answer) -> List<u8> {
+  var out = copy magic.bytes
+  out.push(answer.kind())
+  out.extend(token)
+  match answer {
+    :welcome(session) => out.extend(session)
+  }
+
+  out
+}
+
+fn Answer.kind(self) -> u8 {
+  match self {
+    :welcome(_) => 0x81
+  }
+}
+
+pub fn random_token() -> Token {
+  var token = [u8(0); token_size]
+  bytes = Random.bytes(token_size)
+  for at in 0..token_size { token[at] = bytes[at] }
+  token
+}
