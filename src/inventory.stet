@@ -1,0 +1,108 @@
+// What one drone holds, and how to make room on it.
+import ./corridor { Corridor, needs }
+import ./coverage { Edition, Editions }
+import ./geometry { Tile }
+
+pub data Spare { tile: Tile, size: u32 }
+
+pub type Inventory {
+  pub readonly corridor: Corridor,
+  pub readonly capacity: Size,            // in bytes
+  pub readonly needed: Editions = Map(),  // its copies of the corridor's tiles, current or not
+  pub readonly spare: List<Spare> = [],   // its other tiles, of which the last is the first to go
+  needed_bytes: Int = 0,
+  spare_bytes: Int = 0,
+}
+  claim every spare in @spare { not @corridor.tiles.has(spare.tile) }
+  claim @needed_bytes == @needed.values().sum(edition => edition.size)
+  claim @spare_bytes == @spare.sum(spare => spare.size)
+
+// `held` begins with the tiles that the drone would rather lose.
+pub fn Inventory.new(take corridor: Corridor, capacity: Size, held: Editions) -> Inventory {
+  claim identical(result.corridor, old corridor) and result.capacity == capacity
+  claim every tile: Tile {
+    result.needed.get(tile) == if result.corridor.tiles.has(tile) { held.get(tile) } else { none }
+  }
+
+  var needed: Editions = Map(), spare = List<Spare>()
+  for tile, edition in held {
+    if corridor.tiles.has(tile) {
+      needed[tile] = edition
+    } else {
+      spare.push(Spare { tile, size: edition.size })
+    }
+  }
+
+  spare.reverse()
+  needed_bytes = needed.values().sum(edition => Int(edition.size))
+  spare_bytes = spare.sum(each => Int(each.size))
+  Inventory { corridor, capacity, needed, spare, needed_bytes, spare_bytes }
+}
+
+// The bytes that the corridor's tiles would take, with a copy of this size in place of any old one.
+pub spec fn Inventory.needed_with(self, tile: Tile, size: Int) -> Int {
+  replaced = if @needed.has(tile) { @needed[tile].size } else { 0 }
+  @needed.values().sum(edition => edition.size) - replaced + size
+}
+
+pub spec fn Inventory.has_room(self, tile: Tile, size: Int) -> Bool {
+  @needed_with(tile, size) + @spare.sum(spare => spare.size) <= @capacity
+}
+
+// Whether it would fit once all the spare tiles had gone.
+pub fn Inventory.could_fit(self, tile: Tile, size: u32) -> Bool {
+  claim result == (@needed_with(tile, size) <= @capacity)
+
+  size <= @room_for(tile) + @spare_bytes
+}
+
+fn Inventory.room_for(self, tile: Tile) -> Int {
+  @capacity - @needed_bytes - @spare_bytes + @size_of(tile)
+}
+
+fn Inventory.size_of(self, tile: Tile) -> u32 {
+  if @needed.get(tile) is some(edition) { edition.size } else { 0 }
+}
+
+// Returns the tiles that the drone has to discard, and counts them as gone.
+pub fn Inventory.make_room(edit self, tile: Tile, size: u32) -> List<Tile> {
+  proved require @could_fit(tile, size)
+  claim identical(self, Inventory { ..old self, spare: @spare, spare_bytes: @spare_bytes })
+
+  // **No needed tile is discarded,** not even an outdated copy.
+  claim every gone in result {
+    every leg in @corridor.route { not needs(leg, gone, @corridor.grid) }
+  }
+
+  // **There's room,** and every tile that's counted as gone is in the result.
+  claim @has_room(tile, size)
+  claim @spare.size + result.size == old @spare.size and @spare.is_prefix_of(old @spare)
+  claim every at, gone in result { gone == (old @spare)[old @spare.size - 1 - at].tile }
+  claim if (old self).has_room(tile, size) { result.is_empty() }
+
+  var discarded = List<Tile>()
+  while @room_for(tile) < size {
+    spare = @spare.pop() else panic("it fits without the spare tiles")
+    @spare_bytes -= spare.size
+    discarded.push(spare.tile)
+  }
+
+  discarded
+}
+
+// Records what the drone says that it now holds of one of the corridor's tiles.
+pub fn Inventory.record(edit self, tile: Tile, stored: Edition?) {
+  claim identical(@corridor, old @corridor)
+  claim @needed.get(tile) == stored
+  claim every other: Tile {
+    other == tile or @needed.get(other) == (old @needed).get(other)
+  }
+
+  @needed_bytes -= @size_of(tile)
+  if stored is some(edition) {
+    @needed[tile] = edition
+    @needed_bytes += edition.size
+  } else {
+    _ = @needed.swap_remove(tile)
+  }
+}
