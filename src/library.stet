@@ -1,0 +1,98 @@
+// The folder of tiles. Tile (x, y) is the file X_Y.tile, and the operator may replace it at any
+// time.
+import cores
+import file_details
+import io
+import sha256
+import shared_state { SharedState, Table, Visitor }
+import system { FileTime }
+import tasks
+import unix
+import ./coverage { Edition, Editions }
+import ./geometry { Tile }
+
+pub const max_tile_size = 16 << 20
+
+// A disk's clock may tick as slowly as every two seconds, and a second change within one tick
+// needn't alter the file's stamp. So a hash isn't remembered until its file has been left alone for
+// longer.
+const settling_time = 3s
+
+// Unlike `modified`, `changed` can't be set back by a tool such as `cp -p`.
+data Stamp { device: Int, inode: Int, size: Int, modified: FileTime, changed: FileTime }
+
+fn Stamp.of(file: unix.Metadata) -> Stamp {
+  Stamp {
+    device: file.device,
+    inode: file.inode,
+    size: file.size,
+    modified: file.modified,
+    changed: file.changed,
+  }
+}
+
+// The hashes of the files that have been read, which all sessions share.
+pub type Known { tiles: Table<Tile, (Stamp, Edition)> = Table() }
+
+fn Known.visit_tables(edit self, edit visitor: Visitor) { @tiles.visit(edit visitor) }
+
+pub shared port Hashes = SharedState<Known>
+
+pub fn no_hashes() -> SharedState<Known> { shared_state.new(Known {}, Known.visit_tables) }
+
+pub data Library { folder: Path }
+
+// A tile as it was at one moment, so that its fragments never mix two revisions.
+pub data Snapshot { edition: Edition, bytes: List<u8> }
+
+// Looks at every one of these tiles' files. One that can't be read is left out, as if it were
+// missing.
+pub fn Library.survey(self, tiles: Set<Tile>) -> Editions fails NoAnswer {
+  var current: Editions = Map(), first_problem: io.Error? = none
+  for tile in tiles {
+    if not tasks.yield_now() { fail NoAnswer {} }
+    current[tile] = @edition(tile) catch io.Error(problem) {
+      if first_problem is none { first_problem = problem }
+      continue
+    }
+  }
+
+  if first_problem is some(problem) {
+    Log.line("{tiles.size - current.size} of a route's tiles can't be read, such as {problem}")
+  }
+
+  current
+}
+
+fn Library.edition(self, tile: Tile) -> Edition fails io.Error | NoAnswer {
+  path = @path(tile)
+  stamp = Stamp.of(file_details.metadata(path, true) else fail io.error(path, :missing))
+  if shared_state.read(Hashes, known => copy known.tiles.get(tile)) is some((seen, edition))
+      and seen == stamp {
+    return edition
+  }
+
+  @read(tile).edition
+}
+
+pub fn Library.read(self, tile: Tile) -> Snapshot fails io.Error | NoAnswer {
+  claim if succeeds { result.edition.size == result.bytes.size }
+
+  opened_at = Clock.now()
+  file = file_details.open_regular_file(@path(tile))
+  stamp = Stamp.of(file_details.metadata_of(file))
+  bytes = file.fail_if_changed(() => file.read_all(max_tile_size))
+
+  // An empty file is most likely one that's about to be written.
+  if bytes.is_empty() { fail file.error(:missing) }
+
+  hash = cores.compute(() => sha256.sha256(bytes)) else fail NoAnswer {}
+  edition = Edition { size: u32(bytes.size), sha256: hash }
+  if stamp.changed < FileTime.of(opened_at - settling_time) {
+    shared_state.change(Hashes, (known, _) => known.tiles.put(tile, (stamp, edition)))
+  }
+
+  Snapshot { edition, bytes }
+}
+
+fn Library.path(self, tile: Tile) -> Path { "{@folder}/{tile.x}_{tile.y}.tile" }

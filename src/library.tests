@@ -1,0 +1,48 @@
+import system { FakeDisk, FakeLog }
+import ./samples { tile }
+
+with Fs, Disk, FileInfo, FileControl = FakeDisk.new(), Hashes = no_hashes(), Log = FakeLog {}
+
+fn library() -> Library { Library { folder: "tiles" } }
+
+fn edition_of(text: Str) -> Edition {
+  Edition { size: u32(text.size), sha256: sha256.sha256(text) }
+}
+
+fn surveyed(x: i32) -> Edition? { copy library().survey(Set.of([tile(x)])).get(tile(x)) }
+
+test "a tile is its file, unless that's missing, empty, too large or a folder" {
+  Fs.files["tiles/-1_0.tile"] = copy "hills".bytes
+  Fs.files["tiles/1_0.tile"] = []
+  Fs.files["tiles/2_0.tile"] = List.filled(max_tile_size + 1, u8(1))
+  io.make_folders("tiles/3_0.tile")
+  expect library().read(tile(-1))
+    == Snapshot { edition: edition_of("hills"), bytes: copy "hills".bytes }
+
+  all = Set.of([-1, 0, 1, 2, 3].map(x => tile(i32(x))))
+  expect library().survey(all) == Map.of_pairs([(tile(-1), edition_of("hills"))])
+  expect Log.line.calls.size == 1
+}
+
+test "a revision is noticed, even if it keeps the file's size and time" {
+  io.make_folders("tiles")
+  for text in ["hills", "lakes", "roads"] {
+    io.open_to_write("tiles/0_0.tile").write_at(0, text)
+    file_details.set_times("tiles/0_0.tile", FileTime.from_seconds(0), FileTime.from_seconds(0))
+    _ = tasks.sleep(each(0s, 10s))
+    expect surveyed(0) == edition_of(text)
+  }
+
+  io.remove("tiles/0_0.tile")
+  expect surveyed(0) is none
+}
+
+test "a file that has settled is only read once" {
+  io.make_folders("tiles")
+  io.save("tiles/0_0.tile", "hills")
+  _ = tasks.sleep(10s)
+  expect surveyed(0) == edition_of("hills")
+  opened = Disk.open.calls.size
+  expect opened > 0
+  expect surveyed(0) == edition_of("hills") and Disk.open.calls.size == opened
+}
