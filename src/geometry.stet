@@ -120,6 +120,9 @@ fn search(triangle: Triangle, grid: Grid, block: Block, limit: Int, edit found: 
     }
   }
 
+  claim terminates
+  decreases Int(block.east) - block.west + block.north - block.south
+
   if is_clear(triangle, grid, block) { return }
 
   if block.west == block.east and block.south == block.north {
@@ -128,6 +131,8 @@ fn search(triangle: Triangle, grid: Grid, block: Block, limit: Int, edit found: 
   }
 
   (first, second) = block.halves()
+
+  // allow(deep-input): an i32 range can only be halved 32 times, and there are two.
   search(triangle, grid, first, limit, edit found)
   search(triangle, grid, second, limit, edit found)
 }

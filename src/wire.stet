@@ -1,7 +1,7 @@
 // The datagrams that PROTOCOL.md describes.
-must not panic
-
-import cursor
+import cursor { Cursor }
+import ./coverage { Edition }
+import ./geometry { Tile }
 
 pub const max_datagram_size = 1200
 
@@ -17,6 +17,11 @@ pub type Request = hello
 // What the server sends.
 pub type Answer = welcome(Token)
 
+pub table Refusal | code: u8 {
+  bad_plan        | 3
+  too_large       | 4
+}
+
 pub data Envelope { token: Token, request: Request }
 
 // A hello is padded to the size of its welcome, so that forging one can't multiply a flood.
@@ -26,12 +31,14 @@ data Malformed {}
 
 // Returns none for anything that isn't a drone's datagram, including another server's answer.
 pub fn parse(datagram: [u8]) -> Envelope? {
+  claim never panics
+
   var input = cursor.new(try datagram.strip_prefix(magic))
   envelope = read_envelope(edit input) catch _ { return none }
   if input.is_at_end() { envelope } else { none }
 }
 
-fn read_envelope(edit input: cursor.Cursor) -> Envelope {
+fn read_envelope(edit input: Cursor) -> Envelope {
   kind = input.u8()
   var token = [u8(0); token_size]
   for edit byte in token { byte = input.u8() }
@@ -45,6 +52,17 @@ fn read_envelope(edit input: cursor.Cursor) -> Envelope {
   }
 
   Envelope { token, request }
+}
+
+pub fn read_tile(edit input: Cursor) -> Tile {
+  Tile { x: i32.wrap(input.be32()), y: i32.wrap(input.be32()) }
+}
+
+pub fn read_edition(edit input: Cursor) -> Edition {
+  size = input.be32()
+  var sha256 = [u8(0); 32]
+  for edit byte in sha256 { byte = input.u8() }
+  Edition { size, sha256 }
 }
 
 pub fn encode(token: Token, answer: Answer) -> List<u8> {
