@@ -7,18 +7,27 @@ Numbers are big-endian. A datagram has at most 1,200 bytes, and begins with a he
 | 1 | the kind |
 | 16 | the session's token |
 
-The server ignores a datagram that isn't exactly one of those that a drone sends.
+The server only ever answers. A drone repeats its request whenever nothing has come for a while, say
+200 ms, and ignores any datagram with another token. The server ignores a datagram that isn't exactly
+one of those that a drone sends.
 
 ## Getting a token
 | Kind | From | After the header |
 |-|-|-|
-| 0x01 HELLO | drone | 16 bytes of padding |
-| 0x81 WELCOME | server | the session's token (16) |
+| 0x01 HELLO | drone | 24 bytes of padding |
+| 0x81 WELCOME | server | the session's token (16), the tile size (u32) and the margin (u32), in meters |
 
 In place of a token, HELLO's header has 16 random bytes, which WELCOME's repeats. The drone takes the
 first token that it gets, and sends everything else from the same address and port.
 
-## The plan
+## Sending the plan
+| Kind | From | After the header |
+|-|-|-|
+| 0x02 PLAN | drone | the plan's size (u32), this part's offset (u32), and up to 1,172 of its bytes |
+| 0x82 RECEIVED | server | how many of the plan's bytes it has (u32), which is the next part's offset |
+
+The first PLAN opens the session, and starts the pad time.
+
 A *point* is an x and a y in meters (i32 each), within 30,000,000 of 0. A *tile* is an x and a y too
 (i32 each), and covers the square from (x, y) to (x + 1, y + 1) times the tile size. An *edition* is
 the size (u32) and the SHA-256 (32) of a tile's contents.
@@ -34,3 +43,24 @@ the size (u32) and the SHA-256 (32) of a tile's contents.
 | each tile that it holds (tile, edition) | each once, beginning with those that it would rather lose |
 
 The server goes by these editions, so the drone has to hash what's really in its storage.
+
+## The verdict
+| Kind | From | After the header |
+|-|-|-|
+| 0x03 DONE | drone | the number of the order that it has carried out (u32), or 0 once its plan is received |
+| 0x87 READY | server | that number (u32) |
+| 0x88 UNCOVERED | server | that number (u32), and each uncovered leg (u16), counting from 0 |
+| 0x05 BYE | drone | nothing. It gets no answer |
+
+A drone ignores a verdict whose number isn't that of its latest DONE. A session ends with BYE, after
+30 seconds without a request, or 61 minutes after it opened.
+
+## Refusals
+In place of any answer but WELCOME, the server may send 0x89 REFUSED, with a code (u8).
+
+| Code | Meaning |
+|-|-|
+| 1 | The token isn't known at this address, as after a restart. Begin again, with a new inventory |
+| 2 | The server has 256 sessions, or 64 from this address. Try again soon |
+| 3 | The plan is malformed, has a number out of range, or lists more than its capacity |
+| 4 | The plan has too many legs or tiles, or its corridor has over 100,000 tiles, counting each once for every leg and spot that needs it |

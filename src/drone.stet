@@ -1,5 +1,6 @@
 // A simulated drone, for the tests and for test/run.stet. It isn't part of the server. It's written
 // from PROTOCOL.md, and shares no code with the server, so that each checks the other.
+import cursor { Cursor }
 import sha256
 
 pub type Xy = (Int, Int)
@@ -12,6 +13,75 @@ pub data Drone {
   start: Xy,
   legs: List<Leg>,
   tiles: Map<Xy, List<u8>> = Map(),
+  token: List<u8> = copy "0123456789abcdef".bytes,
+  stage: Stage = :greeting,
+  order: u32 = 0,
+  outcome: Outcome? = none,
+}
+
+pub type Stage = greeting | sending_plan(plan: List<u8>, sent: Int) | waiting
+
+pub type Outcome = ready | uncovered(legs: List<Int>) | refused(code: u8)
+
+// What to send now, and again whenever nothing has come for a while.
+pub fn Drone.request(self) -> List<u8> {
+  match @stage {
+    :greeting => @datagram(0x01, [0; 24])
+    :sending_plan(plan, sent) => {
+      part = plan[sent..].first_items(1172)
+      @datagram(0x02, concat([u32(plan.size).be_bytes(), u32(sent).be_bytes(), part]))
+    }
+    :waiting => @datagram(0x03, @order.be_bytes())
+  }
+}
+
+pub fn Drone.bye(self) -> List<u8> { @datagram(0x05, []) }
+
+pub fn Drone.datagram(self, kind: u8, body: [u8]) -> List<u8> {
+  concat(["FC\x01", [kind], @token, body])
+}
+
+// Returns true if there's a new request to send.
+pub fn Drone.hear(edit self, datagram: [u8]) -> Bool {
+  @act_on(datagram) catch e { panic("the server sent a bad datagram: {e}") }
+}
+
+fn Drone.act_on(edit self, datagram: [u8]) -> Bool {
+  var input = cursor.new(datagram)
+  if datagram.size > 1200 or input.bytes(3) != "FC\x01" { panic("that isn't this protocol") }
+  kind = input.u8()
+  if input.bytes(16) != @token or @outcome is not none { return false }
+
+  match kind {
+    0x81 => {
+      @token = copy input.bytes(16)
+      @stage = :sending_plan(@plan(), 0)
+      true
+    }
+    0x82 => @advance_plan(input.be32())
+    0x87 | 0x88 => @accept_verdict(kind == 0x87, edit input)
+    0x89 => {
+      @outcome = :refused(input.u8())
+      false
+    }
+    else => panic("the server sent an unknown kind")
+  }
+}
+
+fn Drone.advance_plan(edit self, received: u32) -> Bool {
+  :sending_plan(plan, sent) = edit @stage else return false
+  if received <= sent { return false }
+  sent = received
+  if sent == plan.size { @stage = :waiting }
+  true
+}
+
+fn Drone.accept_verdict(edit self, is_ready: Bool, edit input: Cursor) -> Bool {
+  if input.be32() != @order { return false }
+  var legs = List<Int>()
+  while not input.is_at_end() { legs.push(input.be16()) }
+  @outcome = if is_ready { :ready } else { :uncovered(legs) }
+  false
 }
 
 pub fn Drone.plan(self) -> List<u8> {

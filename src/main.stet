@@ -1,4 +1,4 @@
-// corridor --listen HOST:PORT
+// corridor --listen HOST:PORT --tiles FOLDER --tile-size METERS --margin METERS
 //
 // A UDP server that loads delivery drones with the terrain tiles that their routes need.
 import cli
@@ -6,25 +6,36 @@ import io
 import net
 import serving
 import tasks
+import ./geometry { Grid, Margin, TileSize }
+import ./library { Hashes, Library }
 import ./server
 import ./sessions { Sessions }
 
 data Options is cli.Cli {
   listen: net.Address,  // where drones send their datagrams
+  tiles: cli.File,      // the folder of tiles, which are named like 12_-3.tile
+  tile_size: TileSize,  // the width of a tile, in meters
+  margin: Margin,       // how far the corridor reaches on every side, in meters
 }
 
 // The exit code is 2 for a bad option, and 1 for any other failure.
 fn main() -> u8 {
   options = cli.read<Options>("corridor") catch e { return cli.report(e) }
+  grid = Grid { tile_size: options.tile_size, margin: options.margin }
+  tiles = Library { folder: options.tiles.path() }
+  _ = io.Folder.open_to_read(tiles.folder) catch e { return io.report(2, "corridor: {e}") }
+
   _serving = serving.begin()
   socket = net.listen_udp(options.listen.host, options.listen.port) catch e {
     return io.report(1, "corridor: {e}")
   }
 
   Console.line("listening on {options.listen}")
-  with Sessions = sessions.new() {
-    was_told_to_stop =
-      tasks.cancel_when(() => server.serve(socket), () => { _ = Signal.wait_for_term() })
+  with Sessions = sessions.new(), Hashes = library.no_hashes() {
+    was_told_to_stop = tasks.cancel_when(
+      () => server.serve(socket, tiles, grid),
+      () => { _ = Signal.wait_for_term() },
+    )
     if was_told_to_stop { 0 } else { io.report(1, "corridor: the socket failed") }
   }
 }

@@ -1,28 +1,59 @@
-// Receives every datagram on the server's one socket.
+// Receives every datagram on the server's one socket, and gives each session a task of its own.
 import net
 import shared_state
 import tasks
+import ./geometry { Grid }
+import ./library { Library }
+import ./link { Link }
+import ./loading
 import ./sessions { Sessions }
-import ./wire
+import ./wire { Answer, Envelope }
 
 // Returns true if it was canceled, and false if the socket failed.
-pub fn serve(socket: net.Socket) -> Bool {
+pub fn serve(socket: net.Socket, library: Library, grid: Grid) -> Bool {
+  tasks.workers<Link>(
+    max_tasks: tasks.unlimited,  // A full pool would stop receiving, so `sessions` sets the limit.
+    limits: tasks.request_limits,
+    () => next_session(socket, grid),
+    link => loading.run(link, library, grid),
+  )
+  tasks.is_canceled()
+}
+
+// Deals with datagrams until one opens a session.
+fn next_session(socket: net.Socket, grid: Grid) -> tasks.Next<Link> {
   loop {
     var datagram = List<u8>()
     match Udp.receive(socket, edit datagram, wire.max_datagram_size) {
-      :ok(_, sender) => if wire.parse(datagram) is some(envelope) {
-        route(socket, sender, envelope)
+      :ok(_, sender) => {
+        envelope = wire.parse(datagram) else continue
+        if route(socket, sender, envelope, grid) is some(link) { return :ok(link) }
       }
-      :refused | :timed_out => {}
-      :closed | :canceled | :malformed => return tasks.is_canceled()
+      :refused | :timed_out => return :not_yet
+      :closed | :canceled | :malformed => return :done
     }
   }
 }
 
-fn route(socket: net.Socket, sender: net.Peer, envelope: wire.Envelope) {
-  token = wire.random_token()
-  shared_state.change(Sessions, (state, _) => state.invite(token, sender))
+// The sender may be forged here, so no answer is larger than its request.
+fn route(socket: net.Socket, sender: net.Peer, envelope: Envelope, grid: Grid) -> Link? {
+  if envelope.request is :hello {
+    token = wire.random_token()
+    shared_state.change(Sessions, (state, _) => state.invite(token, sender))
+    _ = Udp.reply(socket, sender, wire.encode(envelope.token, :welcome(token, grid)))
+    return none
+  }
 
-  // If an answer isn't sent, the drone asks again, as it does when one is lost.
-  _ = Udp.reply(socket, sender, wire.encode(envelope.token, :welcome(token)))
+  is_new = shared_state.change(
+    Sessions,
+    (state, tx) => state.deliver(edit tx, sender, envelope),
+  ) catch reason {
+    if envelope.request is not :bye {
+      _ = Udp.reply(socket, sender, wire.encode(envelope.token, :refused(reason)))
+    }
+
+    return none
+  }
+
+  if is_new { Link(socket.id(), sender, envelope.token) } else { none }
 }

@@ -1,7 +1,7 @@
 // The datagrams that PROTOCOL.md describes.
 import cursor { Cursor }
-import ./coverage { Edition }
-import ./geometry { Tile }
+import ./coverage { Edition, Verdict }
+import ./geometry { Grid, Tile }
 
 pub const max_datagram_size = 1200
 
@@ -12,12 +12,21 @@ const token_size = 16
 pub type Token = [u8; token_size]
 
 // What a drone sends.
-pub type Request = hello
+pub type Request = hello | plan_part(PlanPart) | done(order: u32) | bye
+
+pub data PlanPart { total: u32, offset: u32, bytes: List<u8> }
+  where Int(offset) + bytes.size <= total
 
 // What the server sends.
-pub type Answer = welcome(Token)
+pub type Answer =
+  | welcome(Token, Grid)
+  | plan_received(size: u32)
+  | verdict(order: u32, Verdict)
+  | refused(Refusal)
 
 pub table Refusal | code: u8 {
+  unknown_session | 1
+  busy            | 2
   bad_plan        | 3
   too_large       | 4
 }
@@ -25,7 +34,7 @@ pub table Refusal | code: u8 {
 pub data Envelope { token: Token, request: Request }
 
 // A hello is padded to the size of its welcome, so that forging one can't multiply a flood.
-const hello_padding = token_size
+const hello_padding = token_size + 8
 
 data Malformed {}
 
@@ -48,6 +57,15 @@ fn read_envelope(edit input: Cursor) -> Envelope {
       _ = input.bytes(hello_padding)
       :hello
     }
+    0x02 => {
+      total = input.be32()
+      offset = input.be32()
+      bytes = input.bytes(input.remaining())
+      if Int(offset) + bytes.size > total { fail Malformed {} }
+      :plan_part(PlanPart { total, offset, bytes })
+    }
+    0x03 => :done(input.be32())
+    0x05 => :bye
     else => fail Malformed {}
   }
 
@@ -70,7 +88,18 @@ pub fn encode(token: Token, answer: Answer) -> List<u8> {
   out.push(answer.kind())
   out.extend(token)
   match answer {
-    :welcome(session) => out.extend(session)
+    :welcome(session, grid) => {
+      out.extend(session)
+      out.put_be32(u32(grid.tile_size))
+      out.put_be32(u32(grid.margin))
+    }
+    :plan_received(size) => out.put_be32(size)
+    :verdict(order, :ready) => out.put_be32(order)
+    :verdict(order, :uncovered(legs)) => {
+      out.put_be32(order)
+      for leg in legs { out.put_be16(u16(leg)) }
+    }
+    :refused(reason) => out.push(reason.code)
   }
 
   out
@@ -78,7 +107,11 @@ pub fn encode(token: Token, answer: Answer) -> List<u8> {
 
 fn Answer.kind(self) -> u8 {
   match self {
-    :welcome(_) => 0x81
+    :welcome(_, _) => 0x81
+    :plan_received(_) => 0x82
+    :verdict(_, :ready) => 0x87
+    :verdict(_, :uncovered(_)) => 0x88
+    :refused(_) => 0x89
   }
 }
 

@@ -1,0 +1,55 @@
+// Helpers for the tests that run the real main on a simulated network, disk and clock.
+import server/scenarios { udp_connect_to, write_bytes, write_file }
+import ./drone { Drone, Leg, Outcome }
+import ./main
+
+// Tile (x, 0) has the text at index x.
+pub fn with_tiles(texts: [Str], scene: fn()) {
+  scenarios.run(
+    main.main,
+    settings: [
+      "--listen", "127.0.0.1:8090", "--tiles", "tiles", "--tile-size", "100", "--margin", "10",
+    ],
+    files: [("tiles/README", "Other files are ignored.")],
+    () => {
+      for x, text in texts { publish(x, text) }
+      scene()
+    },
+  )
+}
+
+pub fn publish(x: Int, text: Str) { write_file("tiles/{x}_0.tile", text) }
+
+// Its route goes through the centers of these tiles, and each leg's only landing spot is its end.
+pub fn drone_through(stops: [Int], holding: [(Int, Str)] = []) -> Drone {
+  centers = stops.map(x => (x * 100 + 50, 50))
+  Drone {
+    start: centers[0],
+    legs: centers[1..].map(to => Leg { to, spots: [to] }),
+    tiles: Map.of_pairs(holding.map(((x, text)) => ((x, 0), copy text.bytes))),
+  }
+}
+
+// Sends a datagram from the port with this name, unless it's empty, and returns the next one that
+// arrives there, or nothing.
+pub fn ask(name: Str, datagram: [u8]) -> List<u8> {
+  udp_connect_to(name, 8090)
+  write_bytes(name, datagram, 200ms).bytes()
+}
+
+// Stops as soon as the condition holds, before the drone sends its next request.
+pub fn run_until(edit drone: Drone, name: Str = "drone", condition: fn(Drone) -> Bool) {
+  var is_due = true
+  while not condition(drone) {
+    expect drone.outcome is none
+    answer = ask(name, if is_due { drone.request() } else { [] })
+    is_due = answer.is_empty() or drone.hear(answer)
+  }
+}
+
+pub fn finish(edit drone: Drone, name: Str = "drone") -> Outcome {
+  run_until(edit drone, name, it => it.outcome is not none)
+  drone.outcome else never
+}
+
+pub fn outcome_for(take drone: Drone, name: Str = "drone") -> Outcome { finish(edit drone, name) }

@@ -1,0 +1,121 @@
+// How the server starts and stops, and how it opens and ends sessions.
+import server/scenarios { checkpoint, run_command, send_sigterm, wait }
+import ./drone { Drone }
+import ./scene { ask, drone_through, finish, outcome_for, run_until, with_tiles }
+
+with scenarios
+
+fn loaded_drone() -> Drone { drone_through([0, 1], holding: [(0, "a"), (1, "b")]) }
+
+// Its plan has been received, and it hasn't yet asked for an order.
+fn waiting_drone(name: Str) -> Drone {
+  var drone = loaded_drone()
+  run_until(edit drone, name, it => it.stage is :waiting)
+  drone
+}
+
+fn refusal(drone: Drone, code: u8) -> List<u8> { drone.datagram(0x89, [code]) }
+
+test "each hello gets a new token and the grid, in no more bytes than it had" {
+  with_tiles([], () => {
+    drone = loaded_drone()
+    first = ask("drone", drone.request())
+    expect first.starts_with(drone.datagram(0x81, [])) and first.size == drone.request().size
+    expect first.ends_with([0, 0, 0, 100, 0, 0, 0, 10])
+    expect ask("drone", drone.request()) != first
+  })
+}
+
+test "a datagram that isn't a drone's gets no answer" {
+  with_tiles([], () => {
+    hello = loaded_drone().request()
+    welcome = ask("drone", hello)
+    expect ask("drone", welcome).is_empty()
+    expect ask("drone", hello[..hello.size - 1]).is_empty()
+    expect ask("drone", concat([hello, "x"])).is_empty()
+    expect ask("drone", "GET / HTTP/1.1\r\n\r\n").is_empty()
+  })
+}
+
+test "a token only works from the address that it was sent to" {
+  with_tiles(["a", "b"], () => {
+    var drone = loaded_drone()
+    run_until(edit drone, it => it.stage is not :greeting)
+    expect ask("stranger", drone.request()) == refusal(drone, 1)
+
+    run_until(edit drone, it => it.stage is :waiting)
+    expect ask("stranger", drone.request()) == refusal(drone, 1)
+    expect ask("stranger", drone.bye()).is_empty()
+    expect finish(edit drone) == :ready
+  })
+}
+
+test "a session that has ended isn't reopened by a late copy of its plan" {
+  with_tiles(["a", "b"], () => {
+    var drone = loaded_drone()
+    run_until(edit drone, it => it.stage is not :greeting)
+    plan_part = drone.request()
+    expect finish(edit drone) == :ready
+
+    if each(true, false) { expect ask("drone", drone.bye()).is_empty() } else { wait(31s) }
+    expect ask("drone", plan_part) == refusal(drone, 1)
+  })
+}
+
+test "one address can't take every session" {
+  with_tiles(["a", "b"], () => {
+    drones = List.filled_by(64, i => waiting_drone("drone-{i}"))
+    expect outcome_for(loaded_drone(), "late") == :refused(2)
+    _ = ask("drone-0", drones[0].bye())
+    expect outcome_for(loaded_drone(), "late") == :ready
+  })
+}
+
+test "a plan in many parts is put together" {
+  with_tiles(["a", "b"], () => {
+    var drone = drone_through([0, 1])
+    for x in 2..100 { drone.tiles[(x, 0)] = [1] }
+    for tile, contents in loaded_drone().tiles { drone.tiles[tile] = contents }
+    expect finish(edit drone) == :ready
+  })
+}
+
+test "a plan that's bad or too large is refused, as often as it's asked about" {
+  with_tiles([], () => {
+    var drone = Drone { ..loaded_drone(), pad_seconds: 0 }
+    expect finish(edit drone) == :refused(3)
+    expect ask("drone", drone.request()) == refusal(drone, 3)
+
+    expect outcome_for(drone_through([0, 100_000])) == :refused(4)
+
+    var greedy = loaded_drone()
+    run_until(edit greedy, "greedy", it => it.stage is not :greeting)
+    expect ask("greedy", greedy.datagram(0x02, [0xff, 0, 0, 0, 0, 0, 0, 0])) == refusal(greedy, 4)
+  })
+}
+
+test "legs whose tiles the server lacks are uncovered, and the log says which file" {
+  with_tiles(["a", "b"], () => {
+    since = checkpoint()
+    drone = drone_through([0, 1, 2, 1, 0], holding: [(0, "a"), (1, "b"), (2, "c")])
+    expect outcome_for(drone) == :uncovered([1, 2])
+    expect since.was_logged("2_0.tile")
+  })
+}
+
+test "the server won't start without its folder, or with a bad size" {
+  with_tiles([], () => {
+    options = "--listen 127.0.0.1:8091 --margin 0"
+    expect run_command("{options} --tiles nowhere --tile-size 100").exit_code == 2
+    expect run_command("{options} --tiles tiles --tile-size 0").exit_code == 2
+  })
+}
+
+test "a shutdown doesn't wait for a session" {
+  with_tiles([], () => {
+    _ = waiting_drone("drone")
+    since = checkpoint()
+    send_sigterm()
+    expect since.exit_codes() == [0] and checkpoint().at - since.at < 1000
+  })
+}
