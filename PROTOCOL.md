@@ -44,16 +44,39 @@ the size (u32) and the SHA-256 (32) of a tile's contents.
 
 The server goes by these editions, so the drone has to hash what's really in its storage.
 
+## Orders
+Once its plan is received, the drone sends DONE with the number 0. The server answers each DONE with
+the next order, numbered from 1, or with the verdict. Each of these begins with an order's number
+(u32).
+
+| Kind | From | After the number |
+|-|-|-|
+| 0x03 DONE | drone | after a LOAD, the edition that it now holds of that tile, if any. Otherwise nothing |
+| 0x83 DISCARD | server | up to 128 tiles to delete |
+| 0x84 LOAD | server | a tile and its edition |
+| 0x04 ACK | drone | `first` (u32) and a mask (u32). It has every fragment before `first`, and fragment `first` + n if bit n is set, counting from the lowest |
+| 0x85 FRAGMENT | server | its index (u32), and the tile's 1,024 bytes from 1,024 times that, or as many as are left |
+| 0x86 TIME_UP | server | nothing |
+
+A drone carries out a DISCARD or a LOAD only if its number is one more than the last. It ignores any
+other answer whose number isn't that of its latest order.
+
+To load a tile, it sends ACK, and gets the fragments that it lacks of the 32 from `first`. It collects
+them in working memory, and when they match the edition, writes them over any old copy. It then reads
+the tile back from its storage, and puts that edition in its DONE. After TIME_UP, or whenever it gives
+up on a tile, it sends DONE with what it still holds.
+
 ## The verdict
 | Kind | From | After the header |
 |-|-|-|
-| 0x03 DONE | drone | the number of the order that it has carried out (u32), or 0 once its plan is received |
-| 0x87 READY | server | that number (u32) |
+| 0x87 READY | server | the latest order's number (u32) |
 | 0x88 UNCOVERED | server | that number (u32), and each uncovered leg (u16), counting from 0 |
 | 0x05 BYE | drone | nothing. It gets no answer |
 
-A drone ignores a verdict whose number isn't that of its latest DONE. A session ends with BYE, after
-30 seconds without a request, or 61 minutes after it opened.
+The server looks at the tiles again each time that it's asked. So if a verdict is lost and a tile is
+then revised, the repeated DONE gets another order. A drone that has no verdict isn't ready.
+
+A session ends with BYE, after 30 seconds without a request, or 61 minutes after it opened.
 
 ## Refusals
 In place of any answer but WELCOME, the server may send 0x89 REFUSED, with a code (u8).

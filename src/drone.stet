@@ -17,9 +17,24 @@ pub data Drone {
   stage: Stage = :greeting,
   order: u32 = 0,
   outcome: Outcome? = none,
+  loads: List<Xy> = [],     // every tile that it was told to load
+  discards: List<Xy> = [],  // every tile that it was told to discard
+  bad_writes: Int = 0,      // how many more tiles its storage will damage
 }
 
-pub type Stage = greeting | sending_plan(plan: List<u8>, sent: Int) | waiting
+pub type Stage =
+  | greeting
+  | sending_plan(plan: List<u8>, sent: Int)
+  | waiting(report: List<u8>)
+  | receiving(Transfer)
+
+pub data Transfer {
+  tile: Xy,
+  edition: List<u8>,
+  bytes: List<u8>,
+  arrived: List<Bool>,  // for each fragment
+  first: Int = 0,       // where the latest window begins
+}
 
 pub type Outcome = ready | uncovered(legs: List<Int>) | refused(code: u8)
 
@@ -31,7 +46,15 @@ pub fn Drone.request(self) -> List<u8> {
       part = plan[sent..].first_items(1172)
       @datagram(0x02, concat([u32(plan.size).be_bytes(), u32(sent).be_bytes(), part]))
     }
-    :waiting => @datagram(0x03, @order.be_bytes())
+    :waiting(report) => @datagram(0x03, concat([@order.be_bytes(), report]))
+    :receiving(transfer) => {
+      var mask = u32(0)
+      for bit, has_arrived in transfer.window() {
+        if has_arrived { mask |= 1 << bit }
+      }
+
+      @datagram(0x04, concat([@order.be_bytes(), u32(transfer.first).be_bytes(), mask.be_bytes()]))
+    }
   }
 }
 
@@ -59,6 +82,10 @@ fn Drone.act_on(edit self, datagram: [u8]) -> Bool {
       true
     }
     0x82 => @advance_plan(input.be32())
+    0x83 => @begin_order(input.be32()) and @discard(edit input)
+    0x84 => @begin_order(input.be32()) and @begin_load(edit input)
+    0x85 => input.be32() == @order and @add_fragment(input.be32(), input.rest)
+    0x86 => input.be32() == @order and @end_load()
     0x87 | 0x88 => @accept_verdict(kind == 0x87, edit input)
     0x89 => {
       @outcome = :refused(input.u8())
@@ -72,9 +99,76 @@ fn Drone.advance_plan(edit self, received: u32) -> Bool {
   :sending_plan(plan, sent) = edit @stage else return false
   if received <= sent { return false }
   sent = received
-  if sent == plan.size { @stage = :waiting }
+  if sent == plan.size { @stage = :waiting([]) }
   true
 }
+
+fn Drone.begin_order(edit self, number: u32) -> Bool {
+  if number != @order + 1 { return false }
+  @order = number
+  true
+}
+
+fn Drone.discard(edit self, edit input: Cursor) -> Bool {
+  while not input.is_at_end() {
+    tile = read_xy(edit input)
+    if @tiles.swap_remove(tile) is none { panic("told to discard a tile that it doesn't hold") }
+    @discards.push(tile)
+  }
+
+  @stage = :waiting([])
+  true
+}
+
+fn Drone.begin_load(edit self, edit input: Cursor) -> Bool {
+  tile = read_xy(edit input)
+  expected = copy input.rest
+  size = Int(input.be32())
+  @loads.push(tile)
+  @stage = :receiving(Transfer {
+    tile,
+    edition: expected,
+    bytes: List.filled(size, u8(0)),
+    arrived: List.filled(size.ceil_div(1024), false),
+  })
+
+  true
+}
+
+fn Transfer.window(self) -> [Bool] { @arrived[@first..].first_items(32) }
+
+fn Drone.add_fragment(edit self, index: u32, bytes: [u8]) -> Bool {
+  :receiving(transfer) = edit @stage else return false
+  for at, byte in bytes { transfer.bytes[Int(index) * 1024 + at] = byte }
+  transfer.arrived[index] = true
+  if transfer.window().has(false) { return false }
+
+  transfer.first += transfer.window().size
+  transfer.first < transfer.arrived.size or @end_load()
+}
+
+// Keeps its old copy unless the new one is whole and sound, and reports what's then in its storage.
+fn Drone.end_load(edit self) -> Bool {
+  :receiving(transfer) = @stage else return false
+  tile = transfer.tile
+  if not transfer.arrived.has(false) and edition(transfer.bytes) == transfer.edition {
+    @store(tile, copy transfer.bytes)
+  }
+
+  @stage = :waiting(if @tiles.get(tile) is some(contents) { edition(contents) } else { [] })
+  true
+}
+
+fn Drone.store(edit self, tile: Xy, take contents: List<u8>) {
+  if @bad_writes > 0 {
+    @bad_writes -= 1
+    contents[0] ^= 1
+  }
+
+  @tiles[tile] = contents
+}
+
+pub fn Drone.used_bytes(self) -> Int { @tiles.map((_, contents) => contents.size).sum() }
 
 fn Drone.accept_verdict(edit self, is_ready: Bool, edit input: Cursor) -> Bool {
   if input.be32() != @order { return false }
@@ -109,6 +203,8 @@ fn put_xy(edit out: List<u8>, xy: Xy) {
   out.put_be32(u32.wrap(xy.0))
   out.put_be32(u32.wrap(xy.1))
 }
+
+fn read_xy(edit input: Cursor) -> Xy { (i32.wrap(input.be32()), i32.wrap(input.be32())) }
 
 fn edition(contents: [u8]) -> List<u8> {
   concat([u32(contents.size).be_bytes(), sha256.sha256(contents)])

@@ -1,6 +1,9 @@
 // One session's exchanges with its drone. The server only ever answers, so it has no timers for
 // sending again: when a datagram is lost, the drone repeats its request.
 import net
+import ./coverage { Edition }
+import ./geometry { Tile }
+import ./library { Snapshot }
 import ./plan
 import ./sessions
 import ./wire { Answer, Refusal, Request, Token }
@@ -49,7 +52,48 @@ pub fn Link.receive_plan(self) -> List<u8> fails Ended | Refusal {
         if part.offset == bytes.size { bytes.extend(part.bytes) }
         @send(:plan_received(u32(bytes.size)))
       }
-      :done(0) => if total == u32(bytes.size) { return bytes }
+      :done(0, _) => if total == u32(bytes.size) { return bytes }
+      else => {}
+    }
+  }
+}
+
+// Returns once the drone has discarded them all.
+pub fn Link.discard(edit self, tiles: [Tile]) fails Ended {
+  for batch in tiles.chunks(wire.max_discards) {
+    @order += 1
+    order: Answer = :discard(@order, batch)
+    @send(order)
+    while not (@reply_to(order) is :done(_, _)) {}
+  }
+}
+
+// Returns what the drone then holds of this tile, which may be its old copy, a damaged one or none.
+pub fn Link.load(edit self, tile: Tile, snapshot: Snapshot, deadline: MonotonicTime) -> Edition?
+    fails Ended {
+  @order += 1
+  order: Answer = :load(@order, tile, snapshot.edition)
+  @send(order)
+  loop {
+    match @reply_to(order) {
+      :done(_, stored) => return stored
+      :ack(_, _) if Clock.monotonic() >= deadline => @send(:time_up(@order))
+      :ack(_, window) => for (index, bytes) in window.missing(snapshot.bytes) {
+        @send(:fragment(@order, index, bytes))
+      }
+      else => {}
+    }
+  }
+}
+
+// Waits for a request about the latest order, and repeats that order if it didn't arrive. Late
+// copies of earlier requests are ignored.
+fn Link.reply_to(self, latest: Answer) -> Request fails Ended {
+  loop {
+    request = @receive()
+    match request {
+      :done(order, _) | :ack(order, _) if order == @order => return request
+      :done(order, _) if Int(order) + 1 == @order => @send(latest)
       else => {}
     }
   }
@@ -58,7 +102,7 @@ pub fn Link.receive_plan(self) -> List<u8> fails Ended | Refusal {
 // Returns when the drone asks for its next order again, since the last answer didn't reach it.
 pub fn Link.wait_for_repeat(self) fails Ended {
   loop {
-    if @receive() is :done(order) and order == @order { return }
+    if @receive() is :done(order, _) and order == @order { return }
   }
 }
 

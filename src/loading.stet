@@ -1,33 +1,90 @@
 // A session from its plan to its verdict.
 import cores
+import io
 import ./corridor { Corridor }
-import ./coverage
-import ./geometry { Grid }
+import ./coverage { Edition, Editions }
+import ./geometry { Grid, Tile }
 import ./inventory { Inventory }
 import ./library { Library }
-import ./link { Link }
+import ./link { Ended, Link }
 import ./plan
 import ./wire { Refusal }
 
-pub fn run(take link: Link, library: Library, grid: Grid) {
-  // This only fails when the session is over.
-  serve(edit link, library, grid) catch _ {}
+// A tile that keeps failing is given up on, so that the drone hears of it before its time is up.
+const max_attempts = 3
+
+// How often the latest edition of a tile has been tried.
+data Attempts { edition: Edition, count: Int }
+
+type Loading {
+  inventory: Inventory,
+  deadline: MonotonicTime,
+  attempts: Map<Tile, Attempts> = Map(),
 }
 
-fn serve(edit link: Link, library: Library, grid: Grid) fails link.Ended | NoAnswer {
-  inventory = accept_plan(link, grid) catch Refusal(reason) { return link.refuse(reason) }
+pub fn run(take link: Link, library: Library, grid: Grid) {
+  // These only fail when the session is over.
+  {
+    var loading = accept_plan(link, grid) catch Refusal(reason) { return link.refuse(reason) }
+    loading.serve(edit link, library)
+  } catch _ {}
+}
+
+fn accept_plan(link: Link, grid: Grid) -> Loading {
+  bytes = link.receive_plan()
+  opened_at = link.opened_at
+  cores.compute(() => {
+    given = plan.parse(bytes)
+    corridor = Corridor.of(given.route, grid) catch _ { fail Refusal.too_large }
+    Loading {
+      inventory: Inventory(corridor, given.capacity, given.held),
+      deadline: opened_at + given.pad_time,
+    }
+  }) else fail NoAnswer {}
+}
+
+fn Loading.serve(edit self, edit link: Link, library: Library) fails Ended | NoAnswer {
   loop {
-    current = library.survey(inventory.corridor.tiles)
-    link.send(:verdict(link.order, coverage.judge(inventory.corridor, inventory.needed, current)))
+    for tile, edition in library.survey(@inventory.corridor.tiles) {
+      if @should_load(tile, edition) { @load(edit link, library, tile, edition) }
+    }
+
+    // Any tile may have been revised meanwhile, so a verdict always needs a survey of its own. That
+    // goes for one that's repeated too.
+    current = library.survey(@inventory.corridor.tiles)
+    if current.any((tile, edition) => @should_load(tile, edition)) { continue }
+
+    link.send(:verdict(link.order, coverage.judge(@inventory.corridor, @inventory.needed, current)))
     link.wait_for_repeat()
   }
 }
 
-fn accept_plan(link: Link, grid: Grid) -> Inventory {
-  bytes = link.receive_plan()
-  cores.compute(() => {
-    given = plan.parse(bytes)
-    corridor = Corridor.of(given.route, grid) catch _ { fail Refusal.too_large }
-    Inventory(corridor, given.capacity, given.held)
-  }) else fail NoAnswer {}
+fn Loading.should_load(self, tile: Tile, edition: Edition) -> Bool {
+  @inventory.needed.get(tile) != edition
+    and @inventory.could_fit(tile, edition.size)
+    and @attempts_at(tile, edition) < max_attempts
+    and Clock.monotonic() < @deadline
+}
+
+fn Loading.attempts_at(self, tile: Tile, edition: Edition) -> Int {
+  if @attempts.get(tile) is some(past) and past.edition == edition { past.count } else { 0 }
+}
+
+fn Loading.count_attempt(edit self, tile: Tile, edition: Edition) {
+  @attempts[tile] = Attempts { edition, count: @attempts_at(tile, edition) + 1 }
+}
+
+fn Loading.load(edit self, edit link: Link, library: Library, tile: Tile, surveyed: Edition)
+    fails Ended | NoAnswer {
+  snapshot = library.read(tile) catch io.Error(problem) {
+    Log.line("a tile can't be sent: {problem}")
+    return @count_attempt(tile, surveyed)
+  }
+
+  // It may have been revised since the survey.
+  if not @should_load(tile, snapshot.edition) { return }
+
+  @count_attempt(tile, snapshot.edition)
+  link.discard(@inventory.make_room(tile, snapshot.edition.size))
+  @inventory.record(tile, link.load(tile, snapshot, @deadline))
 }

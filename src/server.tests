@@ -10,7 +10,7 @@ fn loaded_drone() -> Drone { drone_through([0, 1], holding: [(0, "a"), (1, "b")]
 // Its plan has been received, and it hasn't yet asked for an order.
 fn waiting_drone(name: Str) -> Drone {
   var drone = loaded_drone()
-  run_until(edit drone, name, it => it.stage is :waiting)
+  run_until(edit drone, name, it => it.stage is :waiting(_))
   drone
 }
 
@@ -43,7 +43,7 @@ test "a token only works from the address that it was sent to" {
     run_until(edit drone, it => it.stage is not :greeting)
     expect ask("stranger", drone.request()) == refusal(drone, 1)
 
-    run_until(edit drone, it => it.stage is :waiting)
+    run_until(edit drone, it => it.stage is :waiting(_))
     expect ask("stranger", drone.request()) == refusal(drone, 1)
     expect ask("stranger", drone.bye()).is_empty()
     expect finish(edit drone) == :ready

@@ -4,23 +4,51 @@ import ./coverage { Edition, Verdict }
 import ./geometry { Grid, Tile }
 
 pub const max_datagram_size = 1200
+pub const max_discards = 128  // in one order
 
 const magic = "FC\x01"  // The last byte is the protocol's version.
 const token_size = 16
+const fragment_size = 1024
 
 // Names a session. In a hello and its welcome, it's a number that the drone chose.
 pub type Token = [u8; token_size]
 
 // What a drone sends.
-pub type Request = hello | plan_part(PlanPart) | done(order: u32) | bye
+pub type Request =
+  | hello
+  | plan_part(PlanPart)
+  | done(order: u32, stored: Edition?)
+  | ack(order: u32, Window)
+  | bye
 
 pub data PlanPart { total: u32, offset: u32, bytes: List<u8> }
   where Int(offset) + bytes.size <= total
+
+// The drone has every fragment before `first`, and fragment `first + n` if bit n of `received` is
+// set.
+pub data Window { first: u32, received: u32 }
+
+// The fragments that the drone lacks in this window, each with its bytes.
+pub fn Window.missing(self, tile: [u8]) -> List<(u32, [u8])> {
+  var fragments = List<(u32, [u8])>()
+  for bit in 0..32 {
+    index = Int(@first) + bit
+    if index * fragment_size < tile.size and (@received >> bit) & 1 == 0 {
+      fragments.push((u32(index), tile[index * fragment_size..].first_items(fragment_size)))
+    }
+  }
+
+  fragments
+}
 
 // What the server sends.
 pub type Answer =
   | welcome(Token, Grid)
   | plan_received(size: u32)
+  | discard(order: u32, tiles: List<Tile>)
+  | load(order: u32, Tile, Edition)
+  | fragment(order: u32, index: u32, bytes: List<u8>)
+  | time_up(order: u32)
   | verdict(order: u32, Verdict)
   | refused(Refusal)
 
@@ -64,7 +92,8 @@ fn read_envelope(edit input: Cursor) -> Envelope {
       if Int(offset) + bytes.size > total { fail Malformed {} }
       :plan_part(PlanPart { total, offset, bytes })
     }
-    0x03 => :done(input.be32())
+    0x03 => :done(input.be32(), if input.is_at_end() { none } else { read_edition(edit input) })
+    0x04 => :ack(input.be32(), Window { first: input.be32(), received: input.be32() })
     0x05 => :bye
     else => fail Malformed {}
   }
@@ -94,7 +123,22 @@ pub fn encode(token: Token, answer: Answer) -> List<u8> {
       out.put_be32(u32(grid.margin))
     }
     :plan_received(size) => out.put_be32(size)
-    :verdict(order, :ready) => out.put_be32(order)
+    :discard(order, tiles) => {
+      out.put_be32(order)
+      for tile in tiles { put_tile(edit out, tile) }
+    }
+    :load(order, tile, edition) => {
+      out.put_be32(order)
+      put_tile(edit out, tile)
+      out.put_be32(edition.size)
+      out.extend(edition.sha256)
+    }
+    :fragment(order, index, bytes) => {
+      out.put_be32(order)
+      out.put_be32(index)
+      out.extend(bytes)
+    }
+    :time_up(order) | :verdict(order, :ready) => out.put_be32(order)
     :verdict(order, :uncovered(legs)) => {
       out.put_be32(order)
       for leg in legs { out.put_be16(u16(leg)) }
@@ -105,10 +149,19 @@ pub fn encode(token: Token, answer: Answer) -> List<u8> {
   out
 }
 
+fn put_tile(edit out: List<u8>, tile: Tile) {
+  out.put_be32(u32.wrap(tile.x))
+  out.put_be32(u32.wrap(tile.y))
+}
+
 fn Answer.kind(self) -> u8 {
   match self {
     :welcome(_, _) => 0x81
     :plan_received(_) => 0x82
+    :discard(_, _) => 0x83
+    :load(_, _, _) => 0x84
+    :fragment(_, _, _) => 0x85
+    :time_up(_) => 0x86
     :verdict(_, :ready) => 0x87
     :verdict(_, :uncovered(_)) => 0x88
     :refused(_) => 0x89
