@@ -12,6 +12,7 @@ import ./coverage { Edition, Editions }
 import ./geometry { Tile }
 
 pub const max_tile_size = 16 << 20
+const max_reads = 20
 
 // A disk's clock may tick as slowly as every two seconds, and a second change within one tick
 // needn't alter the file's stamp. So a hash isn't remembered until its file has been left alone for
@@ -75,9 +76,21 @@ fn Library.edition(self, tile: Tile) -> Edition fails io.Error | NoAnswer {
   @read(tile).edition
 }
 
+// A file that changes as it's read has been revised, and isn't missing, so this reads it again.
 pub fn Library.read(self, tile: Tile) -> Snapshot fails io.Error | NoAnswer {
   claim if succeeds { result.edition.size == result.bytes.size }
 
+  for _ in 1..max_reads {
+    return @read_once(tile) catch io.Error { reason: :changed, .. } {
+      if tasks.sleep(50ms) is not :woke { fail NoAnswer {} }
+      continue
+    }
+  }
+
+  @read_once(tile)
+}
+
+fn Library.read_once(self, tile: Tile) -> Snapshot fails io.Error | NoAnswer {
   opened_at = Clock.now()
   file = file_details.open_regular_file(@path(tile))
   stamp = Stamp.of(file_details.metadata_of(file))

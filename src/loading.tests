@@ -1,7 +1,8 @@
 // What a drone is sent, told to discard and told at the end, through the real main.
-import server/scenarios { wait }
+import tasks
+import server/scenarios { kill, remove_file, start, wait }
 import ./drone { Drone }
-import ./scene { drone_through, finish, run_until, with_tiles }
+import ./scene { ask, drone_through, finish, publish, run_until, with_tiles }
 
 with scenarios
 
@@ -67,4 +68,178 @@ test "when the pad time is up, the drone hears which legs are left" {
     expect finish(edit drone) == :uncovered([1, 2])
     expect drone.loads.size == 3 and text_of(drone, 2) == "old"
   })
+}
+
+test "many spare tiles are discarded in several orders" {
+  with_tiles([terrain(300)], () => {
+    spare = List.filled_by(300, i => (i + 1, "z"))
+    var drone = Drone { ..drone_through([0, 0], holding: spare), capacity: 300 }
+    expect finish(edit drone) == :ready and drone.tiles.size == 1 and drone.order == 4
+  })
+}
+
+test "a tile that only fits once a later one has shrunk is loaded" {
+  with_tiles(["aaa", "b"], () => {
+    var drone = Drone { ..drone_through([0, 1], holding: [(1, "bbbb")]), capacity: 4 }
+    expect finish(edit drone) == :ready and columns(drone.loads) == [1, 0]
+  })
+}
+
+// ## Revisions
+
+test "a tile that's revised at any point of the loading ends up current" {
+  revised = each(0..3)
+  orders_given = each(1..=2)
+  with_tiles(["held", terrain(2000), "last"], () => {
+    wait(10s)  // The server remembers the hashes of files that are this old.
+    var drone = drone_through([0, 2], holding: [(0, "held")])
+    run_until(edit drone, it => it.order == orders_given)
+    publish(revised, terrain(2000, "lake"))
+    expect finish(edit drone) == :ready
+    expect text_of(drone, revised) == terrain(2000, "lake")
+  })
+}
+
+test "a tile that's revised again and again is never given up on" {
+  with_tiles(["0"], () => {
+    var drone = drone_through([0, 0])
+    for revision in 1..=5 {
+      run_until(edit drone, it => it.loads.size == revision)
+      publish(0, "{revision}")
+    }
+
+    expect finish(edit drone) == :ready and text_of(drone, 0) == "5"
+  })
+}
+
+test "a readiness notice that was lost isn't repeated after a revision" {
+  with_tiles(["a"], () => {
+    var drone = drone_through([0, 0], holding: [(0, "a")])
+    run_until(edit drone, it => it.stage is :waiting(_))
+    expect ask("drone", drone.request()) == drone.datagram(0x87, [0, 0, 0, 0])
+    publish(0, "b")
+    expect finish(edit drone) == :ready and text_of(drone, 0) == "b"
+  })
+}
+
+test "a tile that's withdrawn, or revised too late, leaves its leg uncovered" {
+  with_tiles(["a", "b", "c"], () => {
+    var drone = Drone { ..drone_through([0, 1, 2]), pad_seconds: 10 }
+    run_until(edit drone, it => it.tiles.size == 3)
+    if each(true, false) {
+      remove_file("tiles/0_0.tile")
+    } else {
+      wait(10s)
+      publish(0, "new")
+    }
+
+    expect finish(edit drone) == :uncovered([0]) and drone.discards.is_empty()
+  })
+}
+
+// ## Several drones, and failures
+
+test "drones that load at once each get their own route's tiles, through a revision" {
+  with_tiles(["a", "b", "c", "d"], () => {
+    drones = simulate(only: [], () => tasks.map_index(3, i => {
+      var drone = drone_through([i, 2])
+      run_until(edit drone, "drone-{i}", it => it.order == 1)
+      publish(2, "new")
+      expect finish(edit drone, "drone-{i}") == :ready
+      drone
+    }))
+
+    for i, drone in drones {
+      expect drone.tiles.size == 3 - i and text_of(drone, 2) == "new"
+    }
+  })
+}
+
+test "after a restart, a drone begins again and keeps what it had loaded" {
+  with_tiles(["a", "b"], () => {
+    var drone = drone_through([0, 1])
+    run_until(edit drone, it => it.tiles.size == 1)
+    kill()
+    start([])
+    expect finish(edit drone) == :refused(1)
+
+    var again = Drone { ..drone_through([0, 1]), tiles: drone.tiles }
+    expect finish(edit again) == :ready and columns(again.loads) == [1]
+  })
+}
+
+// What becomes of each datagram, in either direction. A late one arrives after the next.
+type Fate = arrives | lost | doubled | late
+type Fates = List<Fate> where it.size <= 60
+
+type Network { fates: List<Fate>, delayed: [List<List<u8>>; 2] = [[], []] }
+
+fn Network.carry(edit self, direction: Int, datagrams: [List<u8>]) -> List<List<u8>> {
+  var arriving = List<List<u8>>()
+  overtaken = replace(edit @delayed[direction], [])
+  for datagram in datagrams {
+    match @fates.pop() else :arrives {
+      :arrives => arriving.push(datagram)
+      :lost => {}
+      :doubled => {
+        arriving.push(datagram)
+        @delayed[direction].push(datagram)
+      }
+      :late => @delayed[direction].push(datagram)
+    }
+  }
+
+  arriving + overtaken
+}
+
+// Sends the drone's request once, and gives it whichever answers get through.
+fn Network.exchange(edit self, edit drone: Drone) {
+  var answers = List<List<u8>>()
+  for request in @carry(0, [drone.request()]) {
+    var answer = ask("drone", request)
+    while not answer.is_empty() {
+      answers.push(answer)
+      answer = ask("drone", [])
+    }
+  }
+
+  for answer in @carry(1, answers) { _ = drone.hear(answer) }
+}
+
+type Held = absent | outdated | current
+type Length = Int where 1 <= it <= 3000
+type Capacity = Int where 0 <= it <= 12_000
+data Column { size: Length, copy_size: Length, held: Held }
+
+// The route needs columns 0 to 3, and not 4 or 5.
+test "on a bad network, the verdict is true and nothing needed is lost" (
+  world: [Column; 6],
+  free: Capacity,
+  fates: Fates,
+) {
+  texts = List.filled_by(6, x => terrain(world[x].size, "{x}"))
+  var drone = drone_through([0, 1, 3])
+  for x, column in world {
+    match column.held {
+      :absent => {}
+      :outdated => drone.tiles[(x, 0)] = copy terrain(column.copy_size, "old").bytes
+      :current => drone.tiles[(x, 0)] = copy texts[x].bytes
+    }
+  }
+
+  drone.capacity = drone.used_bytes() + free
+  with_tiles(texts.map(text => text[..]), () => {
+    var network = Network { fates }
+    while drone.outcome is none {
+      network.exchange(edit drone)
+      expect drone.used_bytes() <= drone.capacity
+    }
+  })
+
+  expect columns(drone.discards).all(x => x > 3)
+  expect drone.loads.size == Set.of(drone.loads).size
+  legs: List<List<Int>> = [[0, 1], [1, 2, 3]]
+  uncovered = [0, 1].filter(leg => legs[leg].any(x => text_of(drone, x) != texts[x]))
+  expect drone.outcome == if uncovered.is_empty() { :ready } else { :uncovered(uncovered) }
+  expect uncovered.is_empty() == (texts[..4].sum(text => text.size) <= drone.capacity)
 }
