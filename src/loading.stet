@@ -1,8 +1,8 @@
 // A session from its plan to its verdict.
 import cores
 import io
-import ./corridor { Corridor }
-import ./coverage { Edition, Editions }
+import ./corridor { Corridor, needs }
+import ./coverage { Edition, holds_current }
 import ./geometry { Grid, Tile }
 import ./inventory { Inventory }
 import ./library { Library }
@@ -44,19 +44,47 @@ fn accept_plan(link: Link, grid: Grid) -> Loading {
 }
 
 fn Loading.serve(edit self, edit link: Link, library: Library) fails Ended | NoAnswer {
+  spec corridor = old @inventory.corridor
+
+  // **The drone is never told to discard a tile that its route needs.**
+  claim before Link.discard(_, tiles) {
+    every tile in tiles {
+      every leg in corridor.route { not needs(leg, tile, corridor.grid) }
+    }
+  }
+
   loop {
     for tile, edition in library.survey(@inventory.corridor.tiles) {
       if @should_load(tile, edition) { @load(edit link, library, tile, edition) }
     }
 
-    // Any tile may have been revised meanwhile, so a verdict always needs a survey of its own. That
-    // goes for one that's repeated too.
-    current = library.survey(@inventory.corridor.tiles)
-    if current.any((tile, edition) => @should_load(tile, edition)) { continue }
-
-    link.send(:verdict(link.order, coverage.judge(@inventory.corridor, @inventory.needed, current)))
-    link.wait_for_repeat()
+    if @conclude(link, library) { link.wait_for_repeat() }
   }
+}
+
+// Sends the verdict, or returns false if there's more to load. Any tile may have been revised since
+// the last survey, so every verdict needs one of its own, even one that's repeated.
+fn Loading.conclude(self, link: Link, library: Library) -> Bool fails NoAnswer {
+  // **The drone is only told that it's ready if it holds what that survey found.**
+  claim before Link.send(_, answer) {
+    if answer is :verdict(_, :ready) {
+      last Library.survey returned current and every leg in @inventory.corridor.route {
+        every tile: Tile {
+          if needs(leg, tile, @inventory.corridor.grid) {
+            holds_current(@inventory.needed, current, tile)
+          }
+        }
+      }
+    }
+  }
+
+  current = library.survey(@inventory.corridor.tiles)
+  if current.any((tile, edition) => @should_load(tile, edition)) { return false }
+
+  verdict = coverage.judge(@inventory.corridor, @inventory.needed, current)
+  link.send(:verdict(link.order, verdict))
+  if link.drone.endpoint() is some(drone) { Log.line("{drone}: {verdict}") }
+  true
 }
 
 fn Loading.should_load(self, tile: Tile, edition: Edition) -> Bool {

@@ -99,7 +99,7 @@ test "legs whose tiles the server lacks are uncovered, and the log says which fi
     since = checkpoint()
     drone = drone_through([0, 1, 2, 1, 0], holding: [(0, "a"), (1, "b"), (2, "c")])
     expect outcome_for(drone) == :uncovered([1, 2])
-    expect since.was_logged("2_0.tile")
+    expect since.was_logged("2_0.tile") and since.was_logged("uncovered([1, 2])")
   })
 }
 
