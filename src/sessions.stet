@@ -11,7 +11,8 @@ const max_invitations = 65_536
 const max_sessions = 256
 const max_sessions_per_address = 64
 
-// A drone repeats itself while it waits, so any more than this are dropped, as the network may do.
+// Any more than this are dropped, as the network may do. So are repeats of one that's still
+// waiting.
 const max_waiting_requests = 8
 
 pub shared port Sessions = SharedState<State>
@@ -47,7 +48,7 @@ pub fn State.deliver(edit self, edit tx: Tx, sender: net.Peer, envelope: Envelop
     fails Refusal {
   Envelope { token, request } = envelope
   if edit @open.get_to_edit(token) is some(session) and session.drone == sender {
-    if session.inbox.size < max_waiting_requests { session.inbox.push(request) }
+    if session.inbox.size < max_waiting_requests { _ = session.inbox.push_unique(request) }
     tx.wake_all(arrival(token))
     return false
   }

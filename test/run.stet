@@ -1,16 +1,129 @@
-// Runs the built server, for what a simulation can't show: real sockets, speed and memory.
+// Runs the built server on real sockets and files, with the largest inputs that it allows.
 import exec
+import io
 import net
 import settings
+import tasks
+import ../src/drone { Drone, Leg, Outcome, Xy }
+
+fn publish(tile: Xy, contents: [u8]) {
+  io.save("tiles/{tile.0}_{tile.1}.tile", contents, durable: false)
+}
+
+fn center(tile: Xy) -> Xy { (tile.0 * 100 + 50, tile.1 * 100 + 50) }
+
+fn drone_between(from: Xy, to: Xy) -> Drone {
+  Drone { start: center(from), legs: [Leg { to: center(to), spots: [center(to)] }] }
+}
+
+type Radio { socket: net.Socket, server: net.Port }
+
+fn Radio.new(server: net.Port, host: Host = "127.0.0.1") -> Radio {
+  :ok(socket) = Udp.listen(host, 0) else panic("no socket")
+  Radio { socket, server }
+}
+
+fn Radio.send(self, datagram: [u8]) { _ = Udp.send(@socket, "127.0.0.1", @server, datagram) }
+
+// Returns none if nothing comes for a while.
+fn Radio.receive(self) -> List<u8>? {
+  var datagram = List<u8>()
+  :ok(_, _) =
+    tasks.limit_waits(200ms, () => Udp.receive(@socket, edit datagram, 2000)) else return none
+  datagram
+}
+
+fn Radio.run_until(self, edit drone: Drone, condition: fn(Drone) -> Bool) {
+  deadline = Clock.monotonic() + 3m
+  var is_due = true
+  while not condition(drone) {
+    if Clock.monotonic() > deadline { panic("the drone is stuck") }
+    if is_due { @send(drone.request()) }
+    is_due = if @receive() is some(answer) { drone.hear(answer) } else { true }
+  }
+}
+
+fn Radio.load(self, edit drone: Drone, expected: Outcome) {
+  @run_until(edit drone, it => it.outcome is not none)
+  @send(drone.bye())
+  if drone.outcome is some(outcome) and outcome != expected { panic("the outcome was {outcome}") }
+}
+
+fn largest_tile(port: net.Port) {
+  contents = List.filled_by(16 << 20, at => u8(at % 251))
+  publish((0, -1), contents)
+  var drone = drone_between((0, -1), (0, -1))
+  Radio(port).load(edit drone, :ready)
+  if drone.tiles.get((0, -1)) != contents { panic("the tile differs") }
+}
+
+// Each of its 100,000 tiles displaces one of the 100,000 that the drone holds.
+fn largest_corridor(port: net.Port) {
+  var drone = Drone { ..drone_between((0, 0), (99_999, 0)), capacity: 500_000 }
+  for x in 0..100_000 {
+    publish((x, 0), x.zero_pad(5))
+    drone.tiles[(x, 9)] = copy "spare".bytes
+  }
+
+  Radio(port).load(edit drone, :ready)
+  if not drone.tiles.all(((x, y), contents) => y == 0 and contents == x.zero_pad(5).bytes) {
+    panic("a tile differs")
+  }
+}
+
+fn most_legs(port: net.Port) {
+  nowhere = center((0, 5))
+  var drone = Drone {
+    start: nowhere,
+    legs: List.filled(512, Leg { to: nowhere, spots: List.filled(195, nowhere) }),
+  }
+
+  Radio(port).load(edit drone, :uncovered(List.filled_by(512, leg => leg)))
+}
+
+// With 64 sessions from each of four addresses, a fifth is refused. Then they all load at once.
+fn most_drones(port: net.Port) {
+  for x in 0..5 { publish((x, 2), List.filled(100_000, u8(x))) }
+  hosts: [Host; 4] = ["127.0.0.2", "127.0.0.3", "127.0.0.4", "127.0.0.5"]
+  radios = List.filled_by(256, i => Radio(port, hosts[i % 4]))
+  var drones = List.filled(256, drone_between((0, 2), (4, 2))), extra = copy drones[0]
+  for i, radio in radios {
+    radio.run_until(edit drones[i], it => it.stage is :waiting(_))
+  }
+
+  Radio(port).load(edit extra, :refused(2))
+  tasks.each(edit drones, (i, drone) => radios[i].load(edit drone, :ready))
+}
+
+// A flood of hellos pushes out the oldest invitation, and doesn't stop the next drone.
+fn flood(port: net.Port) {
+  var early = drone_between((0, 0), (1, 0)), late = copy early
+  radio = Radio(port)
+  radio.run_until(edit early, it => it.stage is not :greeting)
+  for _ in 0..70_000 {
+    radio.send(late.request())
+    _ = radio.receive()
+  }
+
+  radio.load(edit early, :refused(1))
+  Radio(port).load(edit late, :ready)
+}
+
+fn timed<E>(name: Str, check: fn() fails E) fails E {
+  began = Clock.monotonic()
+  check()
+  Console.print("{name}: {Clock.monotonic() - began}")
+}
 
 fn main() {
   program = Env.get("PROGRAM") else panic("PROGRAM isn't set")
   port = settings.port("PORT") else panic("PORT isn't set")
+  io.make_folders("tiles")
   command = exec.any_program(program, [
     "--listen",
     "127.0.0.1:{port}",
     "--tiles",
-    ".",
+    "tiles",
     "--tile-size",
     "100",
     "--margin",
@@ -20,10 +133,11 @@ fn main() {
     else panic("the server didn't start")
   if Exec.stream(server, :output)?.next() is none { panic("the server didn't start") }
 
-  :ok(socket) = Udp.connect("127.0.0.1", port) else panic("no socket")
-  _ = Udp.write(socket, concat(["FC\x01\x01", [0; 40]]))
-  var welcome = List<u8>()
-  if Udp.receive(socket, edit welcome, 1200) is not :ok(44, _) { panic("no welcome") }
+  timed("the most drones", () => most_drones(port))
+  timed("the largest tile", () => largest_tile(port))
+  timed("the largest corridor", () => largest_corridor(port))
+  timed("the most legs", () => most_legs(port))
+  timed("a flood of hellos", () => flood(port))
 
   if exec.stop(server, :term, 10s) is not :exited(0) { panic("the server didn't stop cleanly") }
 }
