@@ -51,7 +51,6 @@ pub data Snapshot { edition: Edition, bytes: List<u8> }
 pub fn Library.survey(self, tiles: Set<Tile>) -> Editions fails NoAnswer {
   var current: Editions = Map(), first_problem: io.Error? = none
   for tile in tiles {
-    if not tasks.yield_now() { fail NoAnswer {} }
     current[tile] = @edition(tile) catch io.Error(problem) {
       if first_problem is none { first_problem = problem }
       continue
@@ -65,7 +64,10 @@ pub fn Library.survey(self, tiles: Set<Tile>) -> Editions fails NoAnswer {
   current
 }
 
-fn Library.edition(self, tile: Tile) -> Edition fails io.Error | NoAnswer {
+// Only reads the file if it has changed.
+pub fn Library.edition(self, tile: Tile) -> Edition fails io.Error | NoAnswer {
+  if not tasks.yield_now() { fail NoAnswer {} }
+
   path = @path(tile)
   stamp = Stamp.of(file_details.metadata(path, true) else fail io.error(path, :missing))
   if shared_state.read(Hashes, known => copy known.tiles.get(tile)) is some((seen, edition))

@@ -23,11 +23,14 @@ type Loading {
 }
 
 pub fn run(take link: Link, library: Library, grid: Grid) {
-  // These only fail when the session is over.
   {
     var loading = accept_plan(link, grid) catch Refusal(reason) { return link.refuse(reason) }
     loading.serve(edit link, library)
-  } catch _ {}
+  } catch e {
+    match e {
+      Ended(_) | NoAnswer(_) => {}
+    }
+  }
 }
 
 fn accept_plan(link: Link, grid: Grid) -> Loading {
@@ -54,7 +57,11 @@ fn Loading.serve(edit self, edit link: Link, library: Library) fails Ended | NoA
   }
 
   loop {
-    for tile, edition in library.survey(@inventory.corridor.tiles) {
+    for tile in @inventory.corridor.tiles.keys() {
+      if not @has_time() { break }
+
+      // The survey in `conclude` logs the tiles that can't be read.
+      edition = library.edition(tile) catch io.Error(_) { continue }
       if @should_load(tile, edition) { @load(edit link, library, tile, edition) }
     }
 
@@ -78,7 +85,9 @@ fn Loading.conclude(self, link: Link, library: Library) -> Bool fails NoAnswer {
     }
   }
 
-  current = library.survey(@inventory.corridor.tiles)
+  // Once the time is up, a tile that the drone lacks stays uncovered, whatever its file holds.
+  tiles = if @has_time() { @inventory.corridor.tiles } else { Set.of(@inventory.needed.keys()) }
+  current = library.survey(tiles)
   if current.any((tile, edition) => @should_load(tile, edition)) { return false }
 
   verdict = coverage.judge(@inventory.corridor, @inventory.needed, current)
@@ -91,8 +100,10 @@ fn Loading.should_load(self, tile: Tile, edition: Edition) -> Bool {
   @inventory.needed.get(tile) != edition
     and @inventory.could_fit(tile, edition.size)
     and @attempts_at(tile, edition) < max_attempts
-    and Clock.monotonic() < @deadline
+    and @has_time()
 }
+
+fn Loading.has_time(self) -> Bool { Clock.monotonic() < @deadline }
 
 fn Loading.attempts_at(self, tile: Tile, edition: Edition) -> Int {
   if @attempts.get(tile) is some(past) and past.edition == edition { past.count } else { 0 }
@@ -102,14 +113,14 @@ fn Loading.count_attempt(edit self, tile: Tile, edition: Edition) {
   @attempts[tile] = Attempts { edition, count: @attempts_at(tile, edition) + 1 }
 }
 
-fn Loading.load(edit self, edit link: Link, library: Library, tile: Tile, surveyed: Edition)
+fn Loading.load(edit self, edit link: Link, library: Library, tile: Tile, expected: Edition)
     fails Ended | NoAnswer {
   snapshot = library.read(tile) catch io.Error(problem) {
     Log.line("a tile can't be sent: {problem}")
-    return @count_attempt(tile, surveyed)
+    return @count_attempt(tile, expected)
   }
 
-  // It may have been revised since the survey.
+  // It may have been revised just now.
   if not @should_load(tile, snapshot.edition) { return }
 
   @count_attempt(tile, snapshot.edition)

@@ -1,6 +1,6 @@
 // What a drone is sent, told to discard and told at the end, through the real main.
 import tasks
-import server/scenarios { kill, remove_file, start, wait }
+import server/scenarios { checkpoint, kill, remove_file, start, wait }
 import ./drone { Drone }
 import ./scene { ask, drone_through, finish, publish, run_until, with_tiles }
 
@@ -67,6 +67,25 @@ test "when the pad time is up, the drone hears which legs are left" {
     wait(10s)
     expect finish(edit drone) == :uncovered([1, 2])
     expect drone.loads.size == 3 and text_of(drone, 2) == "old"
+  })
+}
+
+test "once the time is up, only the tiles that the drone holds are looked at" {
+  with_tiles(["a", "b"], () => {
+    var drone = Drone { ..drone_through([0, 1, 2], holding: [(0, "a"), (1, "b")]), pad_seconds: 1 }
+    run_until(edit drone, it => it.stage is :waiting(_))
+    wait(1s)
+    since = checkpoint()
+    expect finish(edit drone) == :uncovered([1]) and not since.was_logged("2_0.tile")
+  })
+}
+
+test "whatever the disk does, a drone that's ready has the right tiles" {
+  with_tiles(["a", "b"], () => {
+    var drone = drone_through([0, 1], holding: [(1, "old")])
+    outcome = simulate(only: [:error], () => finish(edit drone))
+    expect outcome != :ready or (text_of(drone, 0) == "a" and text_of(drone, 1) == "b")
+    expect drone.discards.is_empty()
   })
 }
 
