@@ -1,7 +1,7 @@
 // What a drone is sent, told to discard and told at the end, through the real main.
 import tasks
 import server/scenarios { checkpoint, kill, remove_file, start, wait }
-import ./drone { Drone }
+import ./drone { Drone, Leg }
 import ./scene { ask, drone_through, finish, publish, run_until, with_tiles }
 
 with scenarios
@@ -31,6 +31,43 @@ test "a tile of any size arrives whole" {
   with_tiles([text], () => {
     var drone = drone_through([0, 0])
     expect finish(edit drone) == :ready and text_of(drone, 0) == text
+  })
+}
+
+test "an acknowledgment gets just the fragments that it lacks" {
+  text = terrain(4000)
+  with_tiles([text], () => {
+    var drone = drone_through([0, 0])
+    run_until(edit drone, it => it.order == 1)
+
+    // It has fragment 0, which is before the window, and fragment 2.
+    ack = drone.datagram(0x04, [0, 0, 0, 1, 0, 0, 0, 1, 0, 0, 0, 0b10])
+    expect ask("drone", ack)
+      == drone.datagram(0x85, concat([[0, 0, 0, 1, 0, 0, 0, 1], text[1024..2048]]))
+    expect ask("drone", [])
+      == drone.datagram(0x85, concat([[0, 0, 0, 1, 0, 0, 0, 3], text[3072..]]))
+    expect ask("drone", []).is_empty()
+
+    past_the_end = drone.datagram(0x04, [0, 0, 0, 1, 0xff, 0xff, 0xff, 0xff, 0, 0, 0, 0])
+    expect ask("drone", past_the_end).is_empty()
+  })
+}
+
+test "a drone that gives up on a tile isn't taken to hold it" {
+  with_tiles(["a"], () => {
+    var drone = drone_through([0, 0])
+    run_until(edit drone, it => it.order == 1)
+    drone.stage = :waiting([])
+    expect finish(edit drone) == :ready and columns(drone.loads) == [0, 0]
+  })
+}
+
+test "the tiles on the way to a landing spot are loaded, and never discarded" {
+  with_tiles(["a", "b", "c"], () => {
+    legs = [Leg { to: (50, 50), spots: [(250, 50)] }]
+    var drone = Drone { ..drone_through([0, 0], holding: [(1, "b"), (9, "z")]), legs, capacity: 3 }
+    expect finish(edit drone) == :ready
+    expect columns(drone.loads) == [0, 2] and columns(drone.discards) == [9]
   })
 }
 

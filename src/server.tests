@@ -80,6 +80,24 @@ test "a plan in many parts is put together" {
   })
 }
 
+fn plan_part(drone: Drone, total: u32, offset: u32, bytes: Str) -> List<u8> {
+  drone.datagram(0x02, concat([total.be_bytes(), offset.be_bytes(), bytes]))
+}
+
+test "only the next part of a plan is taken, and the parts have to agree on its size" {
+  with_tiles([], () => {
+    var drone = loaded_drone()
+    run_until(edit drone, it => it.stage is not :greeting)
+    has_two = drone.datagram(0x82, [0, 0, 0, 2])
+    expect ask("drone", plan_part(drone, 6, 0, "ab")) == has_two
+    expect ask("drone", plan_part(drone, 6, 0, "ab")) == has_two
+    expect ask("drone", plan_part(drone, 6, 4, "ef")) == has_two
+    expect ask("drone", plan_part(drone, 6, 2, "too long")).is_empty()
+    expect ask("drone", drone.datagram(0x03, [0, 0, 0, 0])).is_empty()
+    expect ask("drone", plan_part(drone, 7, 2, "cd")) == refusal(drone, 3)
+  })
+}
+
 test "a plan that's bad or too large is refused, as often as it's asked about" {
   with_tiles([], () => {
     var drone = Drone { ..loaded_drone(), pad_seconds: 0 }
