@@ -18,3 +18,18 @@
 5. A drone is never told to discard a tile that its route needs.
 6. A drone is never sent a tile that it has no room for.
 7. A lost, repeated, late or stranger's datagram never breaks any of these.
+
+## Other rules
+- Tiles are loaded leg by leg, so a drone that's short of time or room gets its earliest legs first.
+- A tile that can't fit is skipped, nothing is discarded for it, and later tiles are still loaded.
+- Spare tiles are discarded only when room is needed, in the order that the drone listed them.
+- An outdated copy of a needed tile is never discarded. It stays until its replacement has arrived.
+- One revision of a tile is tried three times in a session, and then its legs are uncovered. A new
+  revision gets three tries of its own.
+- A tile whose file is missing, empty, unreadable or too large has no current copy, so its legs are
+  uncovered even if the drone holds one. The log names one such file for each look at the folder.
+- A tile that's revised while it's being sent is finished in the old revision, and then sent again.
+- "Current" means when the server looked, which is after the drone's last order was done. A drone
+  isn't called back for a revision that comes later.
+- The verdict comes as soon as nothing more can be loaded. It doesn't wait for a missing tile.
+- The exit code is 0 after SIGTERM, 2 for a bad option or folder, and 1 for any other failure.
