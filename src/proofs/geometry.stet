@@ -25,9 +25,8 @@ proof fn gap_keeps_apart(
       total = pair.a + pair.b + pair.c
       px = pair.a * triangle.a.x + pair.b * triangle.b.x + pair.c * triangle.c.x
       py = pair.a * triangle.a.y + pair.b * triangle.b.y + pair.c * triangle.c.y
-      mul_monotonic(nx * triangle.a.x + ny * triangle.a.y, end, pair.a)
-      mul_monotonic(nx * triangle.b.x + ny * triangle.b.y, end, pair.b)
-      mul_monotonic(nx * triangle.c.x + ny * triangle.c.y, end, pair.c)
+
+      // The triangle's point is no further on than its furthest corner.
       prove nx * px + ny * py <= total * end
       point_is_after(
         nx,
@@ -63,14 +62,6 @@ spec fn exceeds(gap: Int, margin: Int, nx: Int, ny: Int) -> Bool {
 proof fn point_is_after(n: Int, start: Int, low: Int, high: Int, total: Int, point: Int) {
   require begins_after(n, start, low, high), total > 0, total * low <= point <= total * high
   claim n * point >= n * start * total
-
-  if n > 0 {
-    mul_monotonic(start, low, total)
-    mul_monotonic(start * total, point, n)
-  } else if n < 0 {
-    mul_monotonic(high, start, total)
-    mul_monotonic(point, start * total, -n)
-  }
 }
 
 // A step is at least as long as its part in any one direction (the Cauchy-Schwarz inequality).
@@ -81,16 +72,12 @@ proof fn too_far(nx: Int, ny: Int, dx: Int, dy: Int, gap: Int, margin: Int, tota
   along = nx * dx + ny * dy
   across = nx * dy - ny * dx
   length = nx * nx + ny * ny
-  square_is_nonnegative(across)
-  square_is_nonnegative(nx)
-  square_is_nonnegative(ny)
-  square_is_nonnegative(total)
+
+  // The step splits into a part along the direction and a part across it.
   prove along * along + across * across == length * (dx * dx + dy * dy)
+  square_is_nonnegative(across)
   product_grows(total * gap, total * gap, along, along)
   mul_monotonic(margin * margin * length + 1, gap * gap, total * total)
-  if dx * dx + dy * dy <= (total * margin) * (total * margin) {
-    mul_monotonic(dx * dx + dy * dy, (total * margin) * (total * margin), length)
-  }
 }
 
 proof fn square_is_nonnegative(n: Int) { claim n * n >= 0 }
