@@ -56,6 +56,11 @@ fn Loading.serve(edit self, edit link: Link, library: Library) fails Ended | NoA
     }
   }
 
+  // Every verdict that's sent is the one that `judge` gave.
+  claim before Link.send(_, answer) {
+    if answer is :verdict(_, verdict) { last coverage.judge returned given and given == verdict }
+  }
+
   loop {
     for tile in @inventory.corridor.tiles.keys() {
       if not @has_time() { break }
