@@ -17,7 +17,7 @@
 4. A tile that's revised during loading is loaded again, if there's time and room.
 5. A drone is never told to discard a tile that its route needs.
 6. A drone is never sent a tile that it has no room for.
-7. A lost, repeated, late or stranger's datagram never breaks any of these.
+7. A lost, damaged, repeated, late or stranger's datagram never breaks any of these.
 
 ## Other rules
 - Tiles are loaded leg by leg, so a drone that's short of time or room gets its earliest legs first.

@@ -7,6 +7,9 @@ Numbers are big-endian. A datagram has at most 1,200 bytes, and begins with a he
 | 1 | the kind |
 | 16 | the session's token |
 
+It ends with the CRC-32 (u32, as in zlib) of all its other bytes, which the tables below leave out.
+Both sides ignore a datagram whose CRC is wrong.
+
 The server only ever answers. A drone repeats its request whenever nothing has come for a while, say
 200 ms, and ignores any datagram with another token. The server ignores a datagram that isn't exactly
 one of those that a drone sends.
@@ -23,7 +26,7 @@ first token that it gets, and sends everything else from the same address and po
 ## Sending the plan
 | Kind | From | After the header |
 |-|-|-|
-| 0x02 PLAN | drone | the plan's size (u32), this part's offset (u32), and up to 1,172 of its bytes |
+| 0x02 PLAN | drone | the plan's size (u32), this part's offset (u32), and up to 1,168 of its bytes |
 | 0x82 RECEIVED | server | how many of the plan's bytes it has (u32), which is the next part's offset |
 
 The first PLAN opens the session, and starts the pad time.

@@ -1,5 +1,6 @@
 // A simulated drone, for the tests and for test/run.stet. It isn't part of the server. It's written
 // from PROTOCOL.md, and shares no code with the server, so that each checks the other.
+import crc
 import cursor { Cursor }
 import sha256
 
@@ -43,7 +44,7 @@ pub fn Drone.request(self) -> List<u8> {
   match @stage {
     :greeting => @datagram(0x01, [0; 24])
     :sending_plan(plan, sent) => {
-      part = plan[sent..].first_items(1172)
+      part = plan[sent..].first_items(1168)
       @datagram(0x02, concat([u32(plan.size).be_bytes(), u32(sent).be_bytes(), part]))
     }
     :waiting(report) => @datagram(0x03, concat([@order.be_bytes(), report]))
@@ -61,17 +62,23 @@ pub fn Drone.request(self) -> List<u8> {
 pub fn Drone.bye(self) -> List<u8> { @datagram(0x05, []) }
 
 pub fn Drone.datagram(self, kind: u8, body: [u8]) -> List<u8> {
-  concat(["FC\x01", [kind], @token, body])
+  with_checksum(concat(["FC\x01", [kind], @token, body]))
 }
+
+pub fn with_checksum(bytes: [u8]) -> List<u8> { concat([bytes, crc.crc32(0, bytes).be_bytes()]) }
 
 // Returns true if there's a new request to send.
 pub fn Drone.hear(edit self, datagram: [u8]) -> Bool {
-  @act_on(datagram) catch e { panic("the server sent a bad datagram: {e}") }
+  if datagram.size < 24 or datagram.size > 1200 { return false }
+  body = datagram[..datagram.size - 4]
+  if with_checksum(body) != datagram { return false }
+
+  @act_on(body) catch e { panic("the server sent a bad datagram: {e}") }
 }
 
 fn Drone.act_on(edit self, datagram: [u8]) -> Bool {
   var input = cursor.new(datagram)
-  if datagram.size > 1200 or input.bytes(3) != "FC\x01" { panic("that isn't this protocol") }
+  if input.bytes(3) != "FC\x01" { panic("that isn't this protocol") }
   kind = input.u8()
   if input.bytes(16) != @token or @outcome is not none { return false }
 

@@ -1,6 +1,6 @@
 // How the server starts and stops, and how it opens and ends sessions.
 import server/scenarios { checkpoint, run_command, send_sigterm, wait }
-import ./drone { Drone }
+import ./drone { Drone, with_checksum }
 import ./scene { ask, drone_through, finish, outcome_for, run_until, with_tiles }
 
 with scenarios
@@ -16,12 +16,18 @@ fn waiting_drone(name: Str) -> Drone {
 
 fn refusal(drone: Drone, code: u8) -> List<u8> { drone.datagram(0x89, [code]) }
 
+fn damaged(take datagram: List<u8>, at: Int) -> List<u8> {
+  datagram[at] ^= 1
+  datagram
+}
+
 test "each hello gets a new token and the grid, in no more bytes than it had" {
   with_tiles([], () => {
     drone = loaded_drone()
     first = ask("drone", drone.request())
-    expect first.starts_with(drone.datagram(0x81, [])) and first.size == drone.request().size
-    expect first.ends_with([0, 0, 0, 100, 0, 0, 0, 10])
+    token = first[20..36]
+    expect first == drone.datagram(0x81, concat([token, [0, 0, 0, 100, 0, 0, 0, 10]]))
+    expect first.size == drone.request().size
     expect ask("drone", drone.request()) != first
   })
 }
@@ -31,9 +37,24 @@ test "a datagram that isn't a drone's gets no answer" {
     hello = loaded_drone().request()
     welcome = ask("drone", hello)
     expect ask("drone", welcome).is_empty()
-    expect ask("drone", hello[..hello.size - 1]).is_empty()
-    expect ask("drone", concat([hello, "x"])).is_empty()
+    expect ask("drone", with_checksum(hello[..hello.size - 5])).is_empty()
+    expect ask("drone", with_checksum(concat([hello[..hello.size - 4], "x"]))).is_empty()
     expect ask("drone", "GET / HTTP/1.1\r\n\r\n").is_empty()
+  })
+}
+
+test "a damaged datagram counts as lost, in either direction" {
+  with_tiles(["a"], () => {
+    var drone = Drone { ..drone_through([0, 0], holding: [(1, "b")]), capacity: 1 }
+    run_until(edit drone, it => it.stage is :sending_plan(_, _))
+    for at in 0..drone.request().size {
+      expect ask("drone", damaged(drone.request(), at)).is_empty()
+    }
+
+    run_until(edit drone, it => it.stage is :waiting(_))
+    discard = ask("drone", drone.request())
+    for at in 0..discard.size { expect not drone.hear(damaged(discard, at)) }
+    expect drone.hear(discard) and drone.discards == [(1, 0)]
   })
 }
 

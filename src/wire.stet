@@ -1,4 +1,5 @@
 // The datagrams that PROTOCOL.md describes.
+import crc
 import cursor { Cursor }
 import ./coverage { Edition, Verdict }
 import ./geometry { Grid, Tile }
@@ -70,9 +71,16 @@ data Malformed {}
 pub fn parse(datagram: [u8]) -> Envelope? {
   claim never panics
 
-  var input = cursor.new(try datagram.strip_prefix(magic))
+  var input = cursor.new(try (try without_checksum(datagram)).strip_prefix(magic))
   envelope = read_envelope(edit input) catch _ { return none }
   if input.is_at_end() { envelope } else { none }
+}
+
+// UDP's own checksum is weak, and optional. One wrong bit could move a route, or change which tile
+// is discarded, so a damaged datagram is treated as a lost one.
+fn without_checksum(datagram: [u8]) -> [u8]? {
+  body = try datagram.slice(0, datagram.size - 4)
+  if datagram.be32(body.size) == crc.crc32(0, body) { body } else { none }
 }
 
 fn read_envelope(edit input: Cursor) -> Envelope {
@@ -146,6 +154,7 @@ pub fn encode(token: Token, answer: Answer) -> List<u8> {
     :refused(reason) => out.push(reason.code)
   }
 
+  out.put_be32(crc.crc32(0, out))
   out
 }
 
