@@ -39,8 +39,10 @@ pub fn ask(name: Str, datagram: [u8]) -> List<u8> {
 
 // Stops as soon as the condition holds, before the drone sends its next request.
 pub fn run_until(edit drone: Drone, name: Str = "drone", condition: fn(Drone) -> Bool) {
+  deadline = Clock.monotonic() + 1m
   var is_due = true
   while not condition(drone) {
+    if Clock.monotonic() > deadline { panic("the drone is stuck at order {drone.order}") }
     expect drone.outcome is none
     answer = ask(name, if is_due { drone.request() } else { [] })
     is_due = answer.is_empty() or drone.hear(answer)
