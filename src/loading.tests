@@ -2,7 +2,7 @@
 import tasks
 import server/scenarios { checkpoint, kill, remove_file, start, wait }
 import ./drone { Drone, Leg }
-import ./scene { ask, drone_through, finish, publish, run_until, with_tiles }
+import ./scene { ask, drone_through, finish, publish, run_until, stall, with_tiles }
 
 with scenarios
 
@@ -104,6 +104,18 @@ test "when the pad time is up, the drone hears which legs are left" {
     wait(10s)
     expect finish(edit drone) == :uncovered([1, 2])
     expect drone.loads.size == 3 and text_of(drone, 2) == "old"
+  })
+}
+
+test "loading goes on to the end of the pad time, however long that is" {
+  pad_seconds: u16 = each(10, 300, 3600)
+  with_tiles(["a", "b", "c"], () => {
+    var drone = Drone { ..drone_through([0, 1, 2]), pad_seconds }
+    run_until(edit drone, it => it.order == 1)
+    stall(drone, Duration.from_seconds(pad_seconds) - 3s)
+    run_until(edit drone, it => it.order == 3)
+    wait(3s)
+    expect finish(edit drone) == :uncovered([1]) and columns(drone.tiles.keys()) == [0, 1]
   })
 }
 

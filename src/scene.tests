@@ -1,5 +1,5 @@
 // Helpers for the tests that run the real main on a simulated network, disk and clock.
-import server/scenarios { udp_connect_to, write_bytes, write_file }
+import server/scenarios { udp_connect_to, wait, write_bytes, write_file }
 import ./drone { Drone, Leg, Outcome }
 import ./main
 
@@ -47,6 +47,17 @@ pub fn run_until(edit drone: Drone, name: Str = "drone", condition: fn(Drone) ->
     answer = ask(name, if is_due { drone.request() } else { [] })
     is_due = answer.is_empty() or drone.hear(answer)
   }
+}
+
+// Passes exactly this much time, in which the drone keeps asking but hears none of the answers.
+pub fn stall(drone: Drone, time: Duration) {
+  end = Clock.monotonic() + time
+  while Clock.monotonic() + 1s < end {
+    expect not ask("drone", drone.request()).is_empty()
+    wait(min(29s, end - Clock.monotonic()), jumps: 1)
+  }
+
+  wait(end - Clock.monotonic())
 }
 
 pub fn finish(edit drone: Drone, name: Str = "drone") -> Outcome {

@@ -1,7 +1,7 @@
 // How the server starts and stops, and how it opens and ends sessions.
 import server/scenarios { checkpoint, run_command, send_sigterm, wait }
-import ./drone { Drone, with_checksum }
-import ./scene { ask, drone_through, finish, outcome_for, run_until, with_tiles }
+import ./drone { Drone, Outcome, with_checksum }
+import ./scene { ask, drone_through, finish, outcome_for, run_until, stall, with_tiles }
 
 with scenarios
 
@@ -80,6 +80,25 @@ test "a session that has ended isn't reopened by a late copy of its plan" {
 
     if each(true, false) { expect ask("drone", drone.bye()).is_empty() } else { wait(31s) }
     expect ask("drone", plan_part) == refusal(drone, 1)
+  })
+}
+
+test "a session outlasts 29 seconds of silence, and not 31" {
+  with_tiles(["a", "b"], () => {
+    (silence, outcome) = each((29s, Outcome.ready), (31s, Outcome.refused(1)))
+    var drone = waiting_drone("drone")
+    wait(silence)
+    expect finish(edit drone) == outcome
+  })
+}
+
+test "a drone that keeps asking has a session for 61 minutes, and no longer" {
+  with_tiles(["a", "b"], () => {
+    var drone = waiting_drone("drone")
+    stall(drone, 61m - 2s)
+    expect ask("drone", drone.request()) == drone.datagram(0x87, [0, 0, 0, 0])
+    wait(3s)
+    expect finish(edit drone) == :refused(1)
   })
 }
 
