@@ -2,20 +2,11 @@
 import tasks
 import server/scenarios { checkpoint, kill, remove_file, start, wait }
 import ./drone { Drone, Leg }
-import ./scene { ask, drone_through, finish, publish, run_until, stall, with_tiles }
+import ./scene {
+  ask, columns, drone_through, finish, publish, run_until, stall, terrain, text_of, with_tiles,
+}
 
 with scenarios
-
-fn text_of(drone: Drone, x: Int) -> Text? {
-  drone.tiles.get((x, 0)).map(bytes => bytes.utf8_lossy())
-}
-
-fn columns(tiles: [drone.Xy]) -> List<Int> { tiles.map(tile => tile.0) }
-
-// No two of its fragments are alike.
-fn terrain(size: Int, name: Str = "hill") -> Text {
-  List.filled_by(size / 4 + 1, i => "{name} {i}").join(",").first_bytes(size)
-}
 
 test "only missing and outdated tiles are sent" {
   with_tiles(["a", "b", "c", "d"], () => {
@@ -271,7 +262,7 @@ fn Network.exchange(edit self, edit drone: Drone) {
     }
   }
 
-  for answer in @carry(1, answers) { _ = drone.hear(answer) }
+  for answer in @carry(1, answers) { _ = scene.hear(edit drone, answer) }
 }
 
 type Held = absent | outdated | current

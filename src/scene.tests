@@ -20,6 +20,17 @@ pub fn with_tiles(texts: [Str], scene: fn()) {
 
 pub fn publish(x: Int, text: Str) { write_file("tiles/{x}_0.tile", text) }
 
+pub fn text_of(drone: Drone, x: Int) -> Text? {
+  drone.tiles.get((x, 0)).map(bytes => bytes.utf8_lossy())
+}
+
+pub fn columns(tiles: [drone.Xy]) -> List<Int> { tiles.map(tile => tile.0) }
+
+// No two of its fragments are alike.
+pub fn terrain(size: Int, name: Str = "hill") -> Text {
+  List.filled_by(size / 4 + 1, i => "{name} {i}").join(",").first_bytes(size)
+}
+
 // Its route goes through the centers of these tiles, and each leg's only landing spot is its end.
 pub fn drone_through(stops: [Int], holding: [(Int, Str)] = []) -> Drone {
   centers = stops.map(x => (x * 100 + 50, 50))
@@ -37,6 +48,17 @@ pub fn ask(name: Str, datagram: [u8]) -> List<u8> {
   write_bytes(name, datagram, 200ms).bytes()
 }
 
+// Gives the drone an answer. In every scene, a tile has to fit by the time that it's announced.
+pub fn hear(edit drone: Drone, answer: [u8]) -> Bool {
+  has_request = drone.hear(answer)
+  if drone.stage is :receiving(transfer) {
+    replaced = drone.tiles.get(transfer.tile)?.size else 0
+    expect drone.used_bytes() - replaced + transfer.bytes.size <= drone.capacity
+  }
+
+  has_request
+}
+
 // Stops as soon as the condition holds, before the drone sends its next request.
 pub fn run_until(edit drone: Drone, name: Str = "drone", condition: fn(Drone) -> Bool) {
   deadline = Clock.monotonic() + 1m
@@ -45,7 +67,7 @@ pub fn run_until(edit drone: Drone, name: Str = "drone", condition: fn(Drone) ->
     if Clock.monotonic() > deadline { panic("the drone is stuck at order {drone.order}") }
     expect drone.outcome is none
     answer = ask(name, if is_due { drone.request() } else { [] })
-    is_due = answer.is_empty() or drone.hear(answer)
+    is_due = answer.is_empty() or hear(edit drone, answer)
   }
 }
 
