@@ -37,6 +37,32 @@ test "a revision is noticed, even if it keeps the file's size and time" {
   expect surveyed(0) is none
 }
 
+test "a revision is noticed when the whole folder is swapped for one that's just as old" {
+  Fs.files["tiles/0_0.tile"] = copy "hills".bytes
+  Fs.files["next/0_0.tile"] = copy "lakes".bytes
+  _ = tasks.sleep(10s)
+  expect surveyed(0) == edition_of("hills")
+
+  io.rename("tiles", "past")
+  io.rename("next", "tiles")
+  expect surveyed(0) == edition_of("lakes")
+}
+
+test "a file that's rewritten as it's read is read again, and doesn't count as missing" {
+  io.make_folders("tiles")
+  io.save("tiles/0_0.tile", "a")
+  file = io.open_to_write("tiles/0_0.tile")
+  (_, edition) = simulate(
+    only: [],
+    () => tasks.all(
+      () => for size in 2..=4 { file.write_at(0, "a".repeat(size)) },
+      () => surveyed(0),
+    ),
+  )
+
+  expect [1, 2, 3, 4].any(size => edition == edition_of("a".repeat(size)))
+}
+
 test "a file that has settled is only read once" {
   io.make_folders("tiles")
   io.save("tiles/0_0.tile", "hills")

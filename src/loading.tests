@@ -1,9 +1,10 @@
 // What a drone is sent, told to discard and told at the end, through the real main.
 import tasks
-import server/scenarios { checkpoint, kill, remove_file, start, wait }
+import server/scenarios { checkpoint, kill, remove_file, start, wait, write_file }
 import ./drone { Drone, Leg }
 import ./scene {
-  ask, columns, drone_through, finish, publish, run_until, stall, terrain, text_of, with_tiles,
+  ask, columns, drone_through, finish, outcome_for, publish, run_until, stall, terrain, text_of,
+  with_tiles,
 }
 
 with scenarios
@@ -59,6 +60,21 @@ test "the tiles on the way to a landing spot are loaded, and never discarded" {
     var drone = Drone { ..drone_through([0, 0], holding: [(1, "b"), (9, "z")]), legs, capacity: 3 }
     expect finish(edit drone) == :ready
     expect columns(drone.loads) == [0, 2] and columns(drone.discards) == [9]
+  })
+}
+
+test "a route that only grazes a corner needs that tile, south and west of the origin too" {
+  with_tiles([], () => {
+    // This is exactly the margin from the corner of tile (-1, -2).
+    spot = (-106, -208)
+    var drone = Drone { start: spot, legs: [Leg { to: spot, spots: [spot] }], capacity: 4 }
+    drone.tiles[(-7, -9)] = [1]
+    for name in ["-2_-3", "-2_-2", "-1_-3"] { write_file("tiles/{name}.tile", "a") }
+    expect outcome_for(drone, "early") == :uncovered([0])
+
+    write_file("tiles/-1_-2.tile", "b")
+    expect finish(edit drone) == :ready and drone.discards == [(-7, -9)]
+    expect drone.tiles.keys().sorted() == [(-2, -3), (-2, -2), (-1, -3), (-1, -2)]
   })
 }
 
@@ -133,6 +149,8 @@ test "many spare tiles are discarded in several orders" {
   with_tiles([terrain(300)], () => {
     spare = List.filled_by(300, i => (i + 1, "z"))
     var drone = Drone { ..drone_through([0, 0], holding: spare), capacity: 300 }
+    run_until(edit drone, it => it.order == 1)
+    expect drone.discards.size == 128
     expect finish(edit drone) == :ready and drone.tiles.size == 1 and drone.order == 4
   })
 }

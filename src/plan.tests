@@ -65,3 +65,9 @@ test "a plan's lists have limits" {
   bytes = sample().plan()
   expect parse(concat([bytes[..bytes.size - 48], u32(100_001).be_bytes()])) fails :too_large
 }
+
+test "the capacity may be as much as 2^56" {
+  bytes = sample().plan()
+  expect parse(concat([bytes[..2], u64(1 << 56).be_bytes(), bytes[10..]])).capacity == 1 << 56
+  expect parse(concat([bytes[..2], u64((1 << 56) + 1).be_bytes(), bytes[10..]])) fails :bad_plan
+}

@@ -71,6 +71,16 @@ test "a token only works from the address that it was sent to" {
   })
 }
 
+test "only a plan opens a session" {
+  with_tiles(["a", "b"], () => {
+    var drone = loaded_drone()
+    run_until(edit drone, it => it.stage is not :greeting)
+    expect ask("drone", drone.datagram(0x03, [0, 0, 0, 0])) == refusal(drone, 1)
+    expect ask("drone", drone.bye()).is_empty()
+    expect finish(edit drone) == :ready
+  })
+}
+
 test "a session that has ended isn't reopened by a late copy of its plan" {
   with_tiles(["a", "b"], () => {
     var drone = loaded_drone()
@@ -135,6 +145,17 @@ test "only the next part of a plan is taken, and the parts have to agree on its 
     expect ask("drone", plan_part(drone, 6, 2, "too long")).is_empty()
     expect ask("drone", drone.datagram(0x03, [0, 0, 0, 0])).is_empty()
     expect ask("drone", plan_part(drone, 7, 2, "cd")) == refusal(drone, 3)
+  })
+}
+
+test "there's room for a plan with the most legs, spots and tiles, in the largest parts" {
+  with_tiles([], () => {
+    var drone = loaded_drone()
+    run_until(edit drone, it => it.stage is not :greeting)
+    size = u32(2 + 8 + 8 + 2 + 512 * (8 + 1 + 255 * 8) + 4 + 100_000 * (8 + 36))
+    expect ask("drone", plan_part(drone, size, 0, "x".repeat(1169))).is_empty()
+    expect ask("drone", plan_part(drone, size, 0, "x".repeat(1168)))
+      == drone.datagram(0x82, u32(1168).be_bytes())
   })
 }
 
