@@ -16,6 +16,22 @@ pub spec fn holds_current(held: Editions, current: Editions, tile: Tile) -> Bool
   held.has(tile) and current.has(tile) and held[tile] == current[tile]
 }
 
+// Whether the verdict names just the legs that lack a current copy of one of their tiles, in order.
+pub spec fn is_exact(
+  verdict: Verdict,
+  corridor: Corridor,
+  held: Editions,
+  current: Editions,
+) -> Bool {
+  lacking = range_list(0, corridor.legs.size)
+    .filter(at => any tile in corridor.legs[at] { not holds_current(held, current, tile) })
+
+  match verdict {
+    :ready => lacking.is_empty()
+    :uncovered(legs) => legs == lacking and not legs.is_empty()
+  }
+}
+
 pub fn judge(corridor: Corridor, held: Editions, current: Editions) -> Verdict {
   // **Readiness.** A drone that's ready has a current copy of every tile that its route needs.
   claim if result is :ready {
@@ -27,13 +43,7 @@ pub fn judge(corridor: Corridor, held: Editions, current: Editions) -> Verdict {
   }
 
   // **Uncovered legs.** Otherwise it's told just the legs that lack one, in order.
-  spec lacking = range_list(0, corridor.legs.size)
-    .filter(at => any tile in corridor.legs[at] { not holds_current(held, current, tile) })
-
-  claim match result {
-    :ready => lacking.is_empty()
-    :uncovered(legs) => legs == lacking and not legs.is_empty()
-  }
+  claim is_exact(result, corridor, held, current)
 
   var legs = List<Int>()
   for at, tiles in corridor.legs {

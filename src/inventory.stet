@@ -13,6 +13,7 @@ pub type Inventory {
   needed_bytes: Int = 0,
   spare_bytes: Int = 0,
 }
+  claim every tile, _ in @needed { @corridor.tiles.has(tile) }
   claim every spare in @spare { not @corridor.tiles.has(spare.tile) }
   claim @needed_bytes == @needed.values().sum(edition => edition.size)
   claim @spare_bytes == @spare.sum(spare => spare.size)
@@ -92,6 +93,7 @@ pub fn Inventory.make_room(edit self, tile: Tile, size: u32) -> List<Tile> {
 
 // Records what the drone says that it now holds of one of the corridor's tiles.
 pub fn Inventory.record(edit self, tile: Tile, stored: Edition?) {
+  proved require @corridor.tiles.has(tile)
   claim identical(@corridor, old @corridor)
   claim @needed.get(tile) == stored
   claim every other: Tile {

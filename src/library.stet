@@ -49,6 +49,16 @@ pub data Snapshot { edition: Edition, bytes: List<u8> }
 // Looks at every one of these tiles' files. One that can't be read is left out, as if it were
 // missing.
 pub fn Library.survey(self, tiles: Set<Tile>) -> Editions fails NoAnswer {
+  claim if succeeds {
+    every tile: Tile {
+      if result.get(tile) is some(edition) {
+        Library.edition(self, tile) returned edition
+      } else {
+        not tiles.has(tile) or Library.edition(self, tile) failed io.Error(_)
+      }
+    }
+  }
+
   var current: Editions = Map(), first_problem: io.Error? = none
   for tile in tiles {
     current[tile] = @edition(tile) catch io.Error(problem) {
@@ -81,6 +91,7 @@ pub fn Library.edition(self, tile: Tile) -> Edition fails io.Error | NoAnswer {
 // A file that changes as it's read has been revised, and isn't missing, so this reads it again.
 pub fn Library.read(self, tile: Tile) -> Snapshot fails io.Error | NoAnswer {
   claim if succeeds { result.edition.size == result.bytes.size }
+  claim if succeeds { result.edition.sha256 == sha256.sha256(result.bytes) }
 
   for _ in 1..max_reads {
     return @read_once(tile) catch io.Error { reason: :changed, .. } {

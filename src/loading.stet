@@ -2,7 +2,7 @@
 import cores
 import io
 import ./corridor { Corridor, needs }
-import ./coverage { Edition, holds_current }
+import ./coverage { Edition, holds_current, is_exact }
 import ./geometry { Grid, Tile }
 import ./inventory { Inventory }
 import ./library { Library }
@@ -90,6 +90,17 @@ fn Loading.conclude(self, link: Link, library: Library) -> Bool fails NoAnswer {
     }
   }
 
+  // **Any verdict is exact for that survey,** which looked for every needed tile that the drone
+  // has.
+  claim before Link.send(_, answer) {
+    if answer is :verdict(_, verdict) {
+      last Library.survey(source, asked) returned current
+        and source == library
+        and @inventory.needed.all((tile, _) => asked.has(tile))
+        and is_exact(verdict, @inventory.corridor, @inventory.needed, current)
+    }
+  }
+
   // Once the time is up, a tile that the drone lacks stays uncovered, whatever its file holds.
   tiles = if @has_time() { @inventory.corridor.tiles } else { Set.of(@inventory.needed.keys()) }
   current = library.survey(tiles)
@@ -120,6 +131,8 @@ fn Loading.count_attempt(edit self, tile: Tile, edition: Edition) {
 
 fn Loading.load(edit self, edit link: Link, library: Library, tile: Tile, expected: Edition)
     fails Ended | NoAnswer {
+  proved require @inventory.corridor.tiles.has(tile)
+
   snapshot = library.read(tile) catch io.Error(problem) {
     Log.line("a tile can't be sent: {problem}")
     return @count_attempt(tile, expected)
