@@ -1,10 +1,12 @@
 // One session's exchanges with its drone. The server only ever answers, so it has no timers for
 // sending again: when a datagram is lost, the drone repeats its request.
+import cores
 import net
 import ./coverage { Edition }
 import ./geometry { Tile }
 import ./library { Snapshot }
-import ./plan
+import ./plan { Plan }
+import ./reports { Reported, after_discards, after_load }
 import ./sessions
 import ./wire { Answer, Refusal, Request, Token }
 
@@ -23,6 +25,7 @@ pub unique type Link {
   token: Token,
   pub readonly opened_at: MonotonicTime,
   pub readonly order: u32 = 0,  // the number of the latest order, or 0 before the first
+  pub readonly reported: ProofOnly<Reported> = proof_only(reports.nothing_yet()),
 } cleanup sessions.close(token)
 
 pub fn Link.new(socket: net.SocketId, drone: net.Peer, token: Token) -> Link {
@@ -41,9 +44,40 @@ fn Link.receive(self) -> Request fails Ended {
 }
 
 // Returns once the drone has sent its whole plan, and is waiting for its first order.
-pub fn Link.receive_plan(self) -> List<u8> fails Ended | Refusal {
+pub fn Link.receive_plan(edit self) -> Plan fails Ended | Refusal | NoAnswer {
+  claim if succeeds {
+    last Link.receive_parts returned bytes
+      and any plan.parse(input) returned given { input == bytes and identical(result, given) }
+  }
+
+  claim if succeeds { identical(@reported, reports.from_plan(result)) }
+
+  bytes = @receive_parts()
+  given = cores.compute(() => plan.parse(bytes)) else fail NoAnswer {}
+  @reported = proof_only(reports.from_plan(given))
+  given
+}
+
+fn Link.receive_parts(self) -> List<u8> fails Ended | Refusal {
+  // Every byte came in a part, and is where that part said. Every part agrees that none is missing.
+  claim if succeeds {
+    every at, byte in result {
+      any Link.receive returned :plan_part(part) { part.bytes.get(at - part.offset) == byte }
+    }
+  }
+
+  claim if succeeds {
+    every Link.receive returned request {
+      if request is :plan_part(part) { part.total == result.size }
+    }
+  }
+
   var bytes = List<u8>(), total: u32? = none
   loop {
+    invariant every Link.receive returned request {
+      if request is :plan_part(part) { total == part.total }
+    }
+
     match @receive() {
       :plan_part(part) => {
         if part.total > max_plan_size { fail Refusal.too_large }
@@ -60,23 +94,86 @@ pub fn Link.receive_plan(self) -> List<u8> fails Ended | Refusal {
 
 // Returns once the drone has discarded them all.
 pub fn Link.discard(edit self, tiles: [Tile]) fails Ended {
-  for batch in tiles.chunks(wire.max_discards) {
-    @order += 1
-    order: Answer = :discard(@order, batch)
-    @send(order)
-    while not (@reply_to(order) is :done(_, _)) {}
+  claim if succeeds {
+    identical(@reported, Reported {
+      ..old @reported,
+      held: after_discards(old @reported.held, tiles),
+    })
   }
+
+  spec var done = 0
+  for batch in tiles.chunks(wire.max_discards) {
+    invariant 0 <= done <= tiles.size
+      and _rest.remaining() == tiles[done..].chunks(wire.max_discards).remaining()
+    invariant identical(@reported, Reported {
+      ..old @reported,
+      held: after_discards(old @reported.held, tiles[..done]),
+    })
+
+    @discard_batch(batch)
+    proof reports.discards_join(old @reported.held, tiles[..done], batch)
+    spec done += batch.size
+  }
+}
+
+fn Link.discard_batch(edit self, tiles: [Tile]) fails Ended {
+  // Tiles only count as gone once the drone has done a new order that names just those.
+  claim before Link.send(_, answer) {
+    answer is :discard(number, named) and number == old @order + 1 and named == tiles
+  }
+
+  claim if succeeds {
+    Link.send called
+      and @order == old @order + 1
+      and last Link.receive returned :done(number, _)
+      and number == @order
+      and identical(@reported, Reported {
+        ..old @reported,
+        held: after_discards(old @reported.held, tiles),
+      })
+  }
+
+  @order += 1
+  order: Answer = :discard(@order, tiles)
+  @send(order)
+  while not (@reply_to(order) is :done(_, _)) {}
+  @reported = proof_only(Reported { ..@reported, held: after_discards(@reported.held, tiles) })
 }
 
 // Returns what the drone then holds of this tile, which may be its old copy, a damaged one or none.
 pub fn Link.load(edit self, tile: Tile, snapshot: Snapshot, deadline: MonotonicTime) -> Edition?
     fails Ended {
+  // It's a new order for just this tile, and the result is what the drone's DONE for it said.
+  claim before Link.send(_, answer) {
+    match answer {
+      :load(number, named, edition) =>
+        number == old @order + 1 and named == tile and edition == snapshot.edition
+      :fragment(number, _, _) | :time_up(number) => number == old @order + 1
+      else => false
+    }
+  }
+
+  claim if succeeds {
+    Link.send(answer: :load(@order, tile, snapshot.edition)) called
+      and last Link.receive returned :done(number, stored)
+      and number == @order
+      and result == stored
+      and identical(@reported, Reported {
+        ..old @reported,
+        held: after_load(old @reported.held, tile, stored),
+      })
+  }
+
   @order += 1
   order: Answer = :load(@order, tile, snapshot.edition)
   @send(order)
   loop {
     match @reply_to(order) {
-      :done(_, stored) => return stored
+      :done(_, stored) => {
+        @reported =
+          proof_only(Reported { ..@reported, held: after_load(@reported.held, tile, stored) })
+        return stored
+      }
       :ack(_, _) if Clock.monotonic() >= deadline => @send(:time_up(@order))
       :ack(_, window) => for (index, bytes) in window.missing(snapshot.bytes) {
         @send(:fragment(@order, index, bytes))

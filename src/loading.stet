@@ -7,7 +7,6 @@ import ./geometry { Grid, Tile }
 import ./inventory { Inventory }
 import ./library { Library }
 import ./link { Ended, Link }
-import ./plan
 import ./wire { Refusal }
 
 // A tile that keeps failing is given up on, so that the drone hears of it before its time is up.
@@ -24,7 +23,7 @@ type Loading {
 
 pub fn run(take link: Link, library: Library, grid: Grid) {
   {
-    var loading = accept_plan(link, grid) catch Refusal(reason) { return link.refuse(reason) }
+    var loading = accept_plan(edit link, grid) catch Refusal(reason) { return link.refuse(reason) }
     loading.serve(edit link, library)
   } catch e {
     match e {
@@ -33,11 +32,10 @@ pub fn run(take link: Link, library: Library, grid: Grid) {
   }
 }
 
-fn accept_plan(link: Link, grid: Grid) -> Loading {
-  bytes = link.receive_plan()
+fn accept_plan(edit link: Link, grid: Grid) -> Loading {
+  given = link.receive_plan()
   opened_at = link.opened_at
   cores.compute(() => {
-    given = plan.parse(bytes)
     corridor = Corridor.of(given.route, grid) catch _ { fail Refusal.too_large }
     Loading {
       inventory: Inventory(corridor, given.capacity, given.held),
