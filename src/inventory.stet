@@ -2,6 +2,7 @@
 import ./corridor { Corridor, needs }
 import ./coverage { Edition, Editions }
 import ./geometry { Tile }
+import ./reports { Holdings, after_discards, after_load, used_bytes }
 
 pub data Spare { tile: Tile, size: u32 }
 
@@ -12,21 +13,48 @@ pub type Inventory {
   pub readonly spare: List<Spare> = [],   // its other tiles, of which the last is the first to go
   needed_bytes: Int = 0,
   spare_bytes: Int = 0,
+  pub readonly held: ProofOnly<Holdings>,  // the storage that the other fields describe
 }
-  claim every tile, _ in @needed { @corridor.tiles.has(tile) }
+  claim every tile: Tile {
+    @needed.get(tile) == if @corridor.tiles.has(tile) { @held.get(tile) } else { none }
+  }
+  claim every spare in @spare {
+    @held.get(spare.tile) is some(edition) and edition.size == spare.size
+  }
+  claim are_distinct(@spare)
+  claim @needed_bytes + @spare_bytes == used_bytes(@held)
   claim every spare in @spare { not @corridor.tiles.has(spare.tile) }
   claim @needed_bytes == @needed.values().sum(edition => edition.size)
   claim @spare_bytes == @spare.sum(spare => spare.size)
 
+spec fn are_distinct(spare: [Spare]) -> Bool {
+  every later in 0..spare.size {
+    every earlier in 0..later { spare[earlier].tile != spare[later].tile }
+  }
+}
+
 // `held` begins with the tiles that the drone would rather lose.
 pub fn Inventory.new(take corridor: Corridor, capacity: Size, held: Editions) -> Inventory {
   claim identical(result.corridor, old corridor) and result.capacity == capacity
-  claim every tile: Tile {
-    result.needed.get(tile) == if result.corridor.tiles.has(tile) { held.get(tile) } else { none }
-  }
+  claim identical(result.held, SpecMap.of(held))
 
   var needed: Editions = Map(), spare = List<Spare>()
   for tile, edition in held {
+    invariant every each in spare {
+      not _rest.has(each.tile) and held.get(each.tile) is some(its) and its.size == each.size
+    }
+
+    invariant are_distinct(spare)
+    invariant every each: Tile {
+      needed.get(each)
+        == if corridor.tiles.has(each) and not _rest.has(each) { held.get(each) } else { none }
+    }
+
+    invariant needed.values().sum(each => each.size)
+        + spare.sum(each => each.size)
+        + used_bytes(_rest)
+      == used_bytes(SpecMap.of(held))
+
     if corridor.tiles.has(tile) {
       needed[tile] = edition
     } else {
@@ -37,7 +65,15 @@ pub fn Inventory.new(take corridor: Corridor, capacity: Size, held: Editions) ->
   spare.reverse()
   needed_bytes = needed.values().sum(edition => Int(edition.size))
   spare_bytes = spare.sum(each => Int(each.size))
-  Inventory { corridor, capacity, needed, spare, needed_bytes, spare_bytes }
+  Inventory {
+    corridor,
+    capacity,
+    needed,
+    spare,
+    needed_bytes,
+    spare_bytes,
+    held: proof_only(SpecMap.of(held)),
+  }
 }
 
 // The bytes that the corridor's tiles would take, with a copy of this size in place of any old one.
@@ -68,7 +104,14 @@ fn Inventory.size_of(self, tile: Tile) -> u32 {
 // Returns the tiles that the drone has to discard, and counts them as gone.
 pub fn Inventory.make_room(edit self, tile: Tile, size: u32) -> List<Tile> {
   proved require @could_fit(tile, size)
-  claim identical(self, Inventory { ..old self, spare: @spare, spare_bytes: @spare_bytes })
+  claim identical(self, Inventory {
+    ..old self,
+    spare: @spare,
+    spare_bytes: @spare_bytes,
+    held: @held,
+  })
+
+  claim identical(@held, after_discards(old @held, result))
 
   // **No needed tile is discarded,** not even an outdated copy.
   claim every gone in result {
@@ -85,6 +128,7 @@ pub fn Inventory.make_room(edit self, tile: Tile, size: u32) -> List<Tile> {
   while @room_for(tile) < size {
     spare = @spare.pop() else panic("it fits without the spare tiles")
     @spare_bytes -= spare.size
+    @held = proof_only(@held.without(spare.tile))
     discarded.push(spare.tile)
   }
 
@@ -95,12 +139,14 @@ pub fn Inventory.make_room(edit self, tile: Tile, size: u32) -> List<Tile> {
 pub fn Inventory.record(edit self, tile: Tile, stored: Edition?) {
   proved require @corridor.tiles.has(tile)
   claim identical(@corridor, old @corridor)
+  claim identical(@held, after_load(old @held, tile, stored))
   claim @needed.get(tile) == stored
   claim every other: Tile {
     other == tile or @needed.get(other) == (old @needed).get(other)
   }
 
   @needed_bytes -= @size_of(tile)
+  @held = proof_only(after_load(@held, tile, stored))
   if stored is some(edition) {
     @needed[tile] = edition
     @needed_bytes += edition.size

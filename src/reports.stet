@@ -16,6 +16,8 @@ pub spec fn from_plan(given: Plan) -> Reported {
   Reported { route: given.route, capacity: given.capacity, held: SpecMap.of(given.held) }
 }
 
+pub spec fn used_bytes(held: Holdings) -> Int { held.entry_list().sum(entry => entry.value.size) }
+
 pub spec fn after_discards(held: Holdings, tiles: [Tile]) -> Holdings {
   last = tiles.last() else return held
   after_discards(held, tiles[..tiles.size - 1]).without(last)
