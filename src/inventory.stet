@@ -103,7 +103,7 @@ fn Inventory.size_of(self, tile: Tile) -> u32 {
 
 // Returns the tiles that the drone has to discard, and counts them as gone.
 pub fn Inventory.make_room(edit self, tile: Tile, size: u32) -> List<Tile> {
-  proved require @could_fit(tile, size)
+  proved require @corridor.tiles.has(tile), @could_fit(tile, size)
   claim identical(self, Inventory {
     ..old self,
     spare: @spare,
@@ -120,6 +120,10 @@ pub fn Inventory.make_room(edit self, tile: Tile, size: u32) -> List<Tile> {
 
   // **There's room,** and every tile that's counted as gone is in the result.
   claim @has_room(tile, size)
+  claim every edition: Edition {
+    if edition.size == size { used_bytes(after_load(@held, tile, edition)) <= @capacity }
+  }
+
   claim @spare.size + result.size == old @spare.size and @spare.is_prefix_of(old @spare)
   claim every at, gone in result { gone == (old @spare)[old @spare.size - 1 - at].tile }
   claim if (old self).has_room(tile, size) { result.is_empty() }

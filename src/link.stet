@@ -2,11 +2,12 @@
 // sending again: when a datagram is lost, the drone repeats its request.
 import cores
 import net
-import ./coverage { Edition }
-import ./geometry { Tile }
+import ./corridor { needs }
+import ./coverage { Edition, Verdict }
+import ./geometry { Grid, Tile }
 import ./library { Snapshot }
 import ./plan { Plan }
-import ./reports { Reported, after_discards, after_load }
+import ./reports { Reported, after_load, used_bytes }
 import ./sessions
 import ./wire { Answer, Refusal, Request, Token }
 
@@ -23,17 +24,41 @@ pub unique type Link {
   socket: net.SocketId,
   pub readonly drone: net.Peer,
   token: Token,
+  pub readonly grid: Grid,  // as its welcome gave it
   pub readonly opened_at: MonotonicTime,
   pub readonly order: u32 = 0,  // the number of the latest order, or 0 before the first
   pub readonly reported: ProofOnly<Reported> = proof_only(reports.nothing_yet()),
 } cleanup sessions.close(token)
 
-pub fn Link.new(socket: net.SocketId, drone: net.Peer, token: Token) -> Link {
-  Link { socket, drone, token, opened_at: Clock.monotonic() }
+pub fn Link.new(socket: net.SocketId, drone: net.Peer, token: Token, grid: Grid) -> Link {
+  Link { socket, drone, token, grid, opened_at: Clock.monotonic() }
+}
+
+// **A drone is never told to discard a tile that its route needs.**
+spec fn Link.may_discard(self, tiles: [Tile]) -> Bool {
+  every tile in tiles {
+    every leg in @reported.route { not needs(leg, tile, @grid) }
+  }
+}
+
+// **A drone is never sent a tile that it has no room for.** Discards only count once they're done.
+spec fn Link.may_load(self, tile: Tile, edition: Edition) -> Bool {
+  used_bytes(after_load(@reported.held, tile, edition)) <= @reported.capacity
+}
+
+// Both rules go by what the drone has said, and not by the server's record of it.
+spec fn Link.may_send(self, answer: Answer) -> Bool {
+  match answer {
+    :discard(_, tiles) => @may_discard(tiles)
+    :load(_, tile, edition) => @may_load(tile, edition)
+    else => true
+  }
 }
 
 // If an answer can't be sent, the drone asks again, as it does when one is lost.
-pub fn Link.send(self, answer: Answer) {
+fn Link.send(self, answer: Answer) {
+  proved require @may_send(answer)
+
   _ = Udp.reply(@socket, @drone, wire.encode(@token, answer))
 }
 
@@ -94,21 +119,14 @@ fn Link.receive_parts(self) -> List<u8> fails Ended | Refusal {
 
 // Returns once the drone has discarded them all.
 pub fn Link.discard(edit self, tiles: [Tile]) fails Ended {
-  claim if succeeds {
-    identical(@reported, Reported {
-      ..old @reported,
-      held: after_discards(old @reported.held, tiles),
-    })
-  }
+  proved require @may_discard(tiles)
+  claim if succeeds { identical(@reported, (old @reported).with_discards(tiles)) }
 
   spec var done = 0
   for batch in tiles.chunks(wire.max_discards) {
     invariant 0 <= done <= tiles.size
       and _rest.remaining() == tiles[done..].chunks(wire.max_discards).remaining()
-    invariant identical(@reported, Reported {
-      ..old @reported,
-      held: after_discards(old @reported.held, tiles[..done]),
-    })
+    invariant identical(@reported, (old @reported).with_discards(tiles[..done]))
 
     @discard_batch(batch)
     proof reports.discards_join(old @reported.held, tiles[..done], batch)
@@ -117,6 +135,8 @@ pub fn Link.discard(edit self, tiles: [Tile]) fails Ended {
 }
 
 fn Link.discard_batch(edit self, tiles: [Tile]) fails Ended {
+  proved require @may_discard(tiles)
+
   // Tiles only count as gone once the drone has done a new order that names just those.
   claim before Link.send(_, answer) {
     answer is :discard(number, named) and number == old @order + 1 and named == tiles
@@ -127,22 +147,21 @@ fn Link.discard_batch(edit self, tiles: [Tile]) fails Ended {
       and @order == old @order + 1
       and last Link.receive returned :done(number, _)
       and number == @order
-      and identical(@reported, Reported {
-        ..old @reported,
-        held: after_discards(old @reported.held, tiles),
-      })
+      and identical(@reported, (old @reported).with_discards(tiles))
   }
 
   @order += 1
   order: Answer = :discard(@order, tiles)
   @send(order)
   while not (@reply_to(order) is :done(_, _)) {}
-  @reported = proof_only(Reported { ..@reported, held: after_discards(@reported.held, tiles) })
+  @reported = proof_only(@reported.with_discards(tiles))
 }
 
 // Returns what the drone then holds of this tile, which may be its old copy, a damaged one or none.
 pub fn Link.load(edit self, tile: Tile, snapshot: Snapshot, deadline: MonotonicTime) -> Edition?
     fails Ended {
+  proved require @may_load(tile, snapshot.edition)
+
   // It's a new order for just this tile, and the result is what the drone's DONE for it said.
   claim before Link.send(_, answer) {
     match answer {
@@ -158,10 +177,7 @@ pub fn Link.load(edit self, tile: Tile, snapshot: Snapshot, deadline: MonotonicT
       and last Link.receive returned :done(number, stored)
       and number == @order
       and result == stored
-      and identical(@reported, Reported {
-        ..old @reported,
-        held: after_load(old @reported.held, tile, stored),
-      })
+      and identical(@reported, (old @reported).with_load(tile, stored))
   }
 
   @order += 1
@@ -170,8 +186,7 @@ pub fn Link.load(edit self, tile: Tile, snapshot: Snapshot, deadline: MonotonicT
   loop {
     match @reply_to(order) {
       :done(_, stored) => {
-        @reported =
-          proof_only(Reported { ..@reported, held: after_load(@reported.held, tile, stored) })
+        @reported = proof_only(@reported.with_load(tile, stored))
         return stored
       }
       :ack(_, _) if Clock.monotonic() >= deadline => @send(:time_up(@order))
@@ -186,6 +201,8 @@ pub fn Link.load(edit self, tile: Tile, snapshot: Snapshot, deadline: MonotonicT
 // Waits for a request about the latest order, and repeats that order if it didn't arrive. Late
 // copies of earlier requests are ignored.
 fn Link.reply_to(self, latest: Answer) -> Request fails Ended {
+  proved require @may_send(latest)
+
   loop {
     request = @receive()
     match request {
@@ -195,6 +212,8 @@ fn Link.reply_to(self, latest: Answer) -> Request fails Ended {
     }
   }
 }
+
+pub fn Link.announce(self, verdict: Verdict) { @send(:verdict(@order, verdict)) }
 
 // Returns when the drone asks for its next order again, since the last answer didn't reach it.
 pub fn Link.wait_for_repeat(self) fails Ended {

@@ -3,7 +3,7 @@ import cores
 import io
 import ./corridor { Corridor, needs }
 import ./coverage { Edition, holds_current, is_exact }
-import ./geometry { Grid, Tile }
+import ./geometry { Tile }
 import ./inventory { Inventory }
 import ./library { Library }
 import ./link { Ended, Link }
@@ -21,9 +21,17 @@ type Loading {
   attempts: Map<Tile, Attempts> = Map(),
 }
 
-pub fn run(take link: Link, library: Library, grid: Grid) {
+// Whether this is a true record of what the drone has said.
+spec fn Loading.follows(self, link: Link) -> Bool {
+  @inventory.corridor.route == link.reported.route
+    and @inventory.corridor.grid == link.grid
+    and @inventory.capacity == link.reported.capacity
+    and identical(@inventory.held, link.reported.held)
+}
+
+pub fn run(take link: Link, library: Library) {
   {
-    var loading = accept_plan(edit link, grid) catch Refusal(reason) { return link.refuse(reason) }
+    var loading = accept_plan(edit link) catch Refusal(reason) { return link.refuse(reason) }
     loading.serve(edit link, library)
   } catch e {
     match e {
@@ -32,9 +40,11 @@ pub fn run(take link: Link, library: Library, grid: Grid) {
   }
 }
 
-fn accept_plan(edit link: Link, grid: Grid) -> Loading {
+fn accept_plan(edit link: Link) -> Loading {
+  claim if succeeds { result.follows(link) }
+
   given = link.receive_plan()
-  opened_at = link.opened_at
+  (grid, opened_at) = (link.grid, link.opened_at)
   cores.compute(() => {
     corridor = Corridor.of(given.route, grid) catch _ { fail Refusal.too_large }
     Loading {
@@ -45,14 +55,7 @@ fn accept_plan(edit link: Link, grid: Grid) -> Loading {
 }
 
 fn Loading.serve(edit self, edit link: Link, library: Library) fails Ended | NoAnswer {
-  spec corridor = old @inventory.corridor
-
-  // **The drone is never told to discard a tile that its route needs.**
-  claim before Link.discard(_, tiles) {
-    every tile in tiles {
-      every leg in corridor.route { not needs(leg, tile, corridor.grid) }
-    }
-  }
+  proved require @follows(link)
 
   // Every verdict that's sent is the one that `judge` gave.
   claim before Link.send(_, answer) {
@@ -95,6 +98,7 @@ fn Loading.conclude(self, link: Link, library: Library) -> Bool fails NoAnswer {
       last Library.survey(source, asked) returned current
         and source == library
         and @inventory.needed.all((tile, _) => asked.has(tile))
+        and last coverage.judge returned verdict
         and is_exact(verdict, @inventory.corridor, @inventory.needed, current)
     }
   }
@@ -105,7 +109,7 @@ fn Loading.conclude(self, link: Link, library: Library) -> Bool fails NoAnswer {
   if current.any((tile, edition) => @should_load(tile, edition)) { return false }
 
   verdict = coverage.judge(@inventory.corridor, @inventory.needed, current)
-  link.send(:verdict(link.order, verdict))
+  link.announce(verdict)
   if link.drone.endpoint() is some(drone) { Log.line("{drone}: {verdict}") }
   true
 }
@@ -129,7 +133,9 @@ fn Loading.count_attempt(edit self, tile: Tile, edition: Edition) {
 
 fn Loading.load(edit self, edit link: Link, library: Library, tile: Tile, expected: Edition)
     fails Ended | NoAnswer {
-  proved require @inventory.corridor.tiles.has(tile)
+  proved require @follows(link), @inventory.corridor.tiles.has(tile)
+  claim if succeeds { @follows(link) }
+  claim identical(@inventory.corridor, old @inventory.corridor)
 
   snapshot = library.read(tile) catch io.Error(problem) {
     Log.line("a tile can't be sent: {problem}")

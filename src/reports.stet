@@ -16,6 +16,14 @@ pub spec fn from_plan(given: Plan) -> Reported {
   Reported { route: given.route, capacity: given.capacity, held: SpecMap.of(given.held) }
 }
 
+pub spec fn Reported.with_discards(self, tiles: [Tile]) -> Reported {
+  Reported { ..self, held: after_discards(@held, tiles) }
+}
+
+pub spec fn Reported.with_load(self, tile: Tile, stored: Edition?) -> Reported {
+  Reported { ..self, held: after_load(@held, tile, stored) }
+}
+
 pub spec fn used_bytes(held: Holdings) -> Int { held.entry_list().sum(entry => entry.value.size) }
 
 pub spec fn after_discards(held: Holdings, tiles: [Tile]) -> Holdings {

@@ -15,7 +15,7 @@ pub fn serve(socket: net.Socket, library: Library, grid: Grid) -> Bool {
     max_tasks: tasks.unlimited,  // A full pool would stop receiving, so `sessions` sets the limit.
     limits: tasks.request_limits,
     () => next_session(socket, grid),
-    link => loading.run(link, library, grid),
+    link => loading.run(link, library),
   )
   tasks.is_canceled()
 }
@@ -55,5 +55,5 @@ fn route(socket: net.Socket, sender: net.Peer, envelope: Envelope, grid: Grid) -
     return none
   }
 
-  if is_new { Link(socket.id(), sender, envelope.token) } else { none }
+  if is_new { Link(socket.id(), sender, envelope.token, grid) } else { none }
 }
