@@ -3,7 +3,7 @@
 import cores
 import net
 import ./corridor { needs }
-import ./coverage { Edition, Verdict }
+import ./coverage { Edition, Editions, Verdict }
 import ./geometry { Grid, Tile }
 import ./library { Snapshot }
 import ./plan { Plan }
@@ -44,6 +44,19 @@ spec fn Link.may_discard(self, tiles: [Tile]) -> Bool {
 // **A drone is never sent a tile that it has no room for.** Discards only count once they're done.
 spec fn Link.may_load(self, tile: Tile, edition: Edition) -> Bool {
   used_bytes(after_load(@reported.held, tile, edition)) <= @reported.capacity
+}
+
+// **No leg is passed unless the drone has a current copy of every tile that it needs.** So it's
+// only told that it's ready if that's true of every leg.
+pub spec fn Link.may_announce(self, verdict: Verdict, current: Editions) -> Bool {
+  every at, leg in @reported.route {
+    every tile: Tile {
+      if needs(leg, tile, @grid) {
+        (current.get(tile) is some(edition) and @reported.held.get(tile) == edition)
+          or (verdict is :uncovered(legs) and legs.has(at))
+      }
+    }
+  }
 }
 
 // Both rules go by what the drone has said, and not by the server's record of it.

@@ -1,8 +1,8 @@
 // A session from its plan to its verdict.
 import cores
 import io
-import ./corridor { Corridor, needs }
-import ./coverage { Edition, holds_current, is_exact }
+import ./corridor { Corridor }
+import ./coverage { Edition, is_exact }
 import ./geometry { Tile }
 import ./inventory { Inventory }
 import ./library { Library }
@@ -57,11 +57,6 @@ fn accept_plan(edit link: Link) -> Loading {
 fn Loading.serve(edit self, edit link: Link, library: Library) fails Ended | NoAnswer {
   proved require @follows(link)
 
-  // Every verdict that's sent is the one that `judge` gave.
-  claim before Link.send(_, answer) {
-    if answer is :verdict(_, verdict) { last coverage.judge returned given and given == verdict }
-  }
-
   loop {
     for tile in @inventory.corridor.tiles.keys() {
       if not @has_time() { break }
@@ -78,16 +73,11 @@ fn Loading.serve(edit self, edit link: Link, library: Library) fails Ended | NoA
 // Sends the verdict, or returns false if there's more to load. Any tile may have been revised since
 // the last survey, so every verdict needs one of its own, even one that's repeated.
 fn Loading.conclude(self, link: Link, library: Library) -> Bool fails NoAnswer {
-  // **The drone is only told that it's ready if it holds what that survey found.**
-  claim before Link.send(_, answer) {
-    if answer is :verdict(_, :ready) {
-      last Library.survey returned current and every leg in @inventory.corridor.route {
-        every tile: Tile {
-          if needs(leg, tile, @inventory.corridor.grid) {
-            holds_current(@inventory.needed, current, tile)
-          }
-        }
-      }
+  proved require @follows(link)
+
+  claim before Link.send(to, answer) {
+    if answer is :verdict(_, verdict) {
+      last Library.survey returned current and to.may_announce(verdict, current)
     }
   }
 

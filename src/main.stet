@@ -8,6 +8,8 @@ import serving
 import tasks
 import ./geometry { Grid, Margin, TileSize }
 import ./library { Hashes, Library }
+import ./link { Link }
+import ./loading
 import ./server
 import ./sessions { Sessions }
 
@@ -16,6 +18,15 @@ data Options is cli.Cli {
   tiles: cli.File,      // the folder of tiles, which are named like 12_-3.tile
   tile_size: TileSize,  // the width of a tile, in meters
   margin: Margin,       // how far the corridor reaches on every side, in meters
+}
+
+// **A verdict is true of a survey that began after the drone's latest request.**
+claim before Link.send(to, answer) inside loading.run {
+  if answer is :verdict(_, verdict) {
+    last Library.survey returned current
+      and to.may_announce(verdict, current)
+      and after Link.receive returned _ { Library.survey returned _ }
+  }
 }
 
 // The exit code is 2 for a bad option, and 1 for any other failure.
