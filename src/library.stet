@@ -52,7 +52,7 @@ pub fn Library.survey(self, tiles: Set<Tile>) -> Editions fails NoAnswer {
   claim if succeeds {
     every tile: Tile {
       if result.get(tile) is some(edition) {
-        Library.edition(self, tile) returned edition
+        tiles.has(tile) and Library.edition(self, tile) returned edition
       } else {
         not tiles.has(tile) or Library.edition(self, tile) failed io.Error(_)
       }

@@ -93,15 +93,40 @@ fn Loading.conclude(self, link: Link, library: Library) -> Bool fails NoAnswer {
     }
   }
 
+  // **A revised tile is loaded again.** There's no verdict while a tile that the drone lacks, or
+  // has an older copy of, could still be loaded.
+  claim before Link.send(_, _) {
+    @has_run_out_of_time()
+      or (last Library.survey(_, asked) returned current
+        and asked == @inventory.corridor.tiles
+        and every tile, edition in current { @is_settled(tile, edition) })
+  }
+
   // Once the time is up, a tile that the drone lacks stays uncovered, whatever its file holds.
   tiles = if @has_time() { @inventory.corridor.tiles } else { Set.of(@inventory.needed.keys()) }
   current = library.survey(tiles)
-  if current.any((tile, edition) => @should_load(tile, edition)) { return false }
+  for tile, edition in current {
+    invariant @has_run_out_of_time()
+      or every seen, its in current { _rest.has(seen) or @is_settled(seen, its) }
+
+    if @should_load(tile, edition) { return false }
+  }
 
   verdict = coverage.judge(@inventory.corridor, @inventory.needed, current)
   link.announce(verdict)
   if link.drone.endpoint() is some(drone) { Log.line("{drone}: {verdict}") }
   true
+}
+
+// Whether the drone has this edition, or has no room for it, or it has been tried three times.
+spec fn Loading.is_settled(self, tile: Tile, edition: Edition) -> Bool {
+  @inventory.needed.get(tile) == edition
+    or @inventory.needed_with(tile, edition.size) > @inventory.capacity
+    or (@attempts.get(tile) is some(past) and past.edition == edition and past.count >= 3)
+}
+
+spec fn Loading.has_run_out_of_time(self) -> Bool {
+  any Clock.monotonic returned now { now >= @deadline }
 }
 
 fn Loading.should_load(self, tile: Tile, edition: Edition) -> Bool {
