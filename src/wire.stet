@@ -3,6 +3,7 @@ import crc
 import cursor { Cursor }
 import ./coverage { Edition, Verdict }
 import ./geometry { Grid, Tile }
+import ./layout
 
 pub const max_datagram_size = 1200
 pub const max_discards = 128  // in one order
@@ -121,9 +122,19 @@ pub fn read_edition(edit input: Cursor) -> Edition {
 }
 
 pub fn encode(token: Token, answer: Answer) -> List<u8> {
+  claim layout.is_datagram(result, layout.answer_kind(answer), token, layout.answer_body(answer))
+
   var out = copy magic.bytes
   out.push(answer.kind())
   out.extend(token)
+  put_body(edit out, answer)
+  out.put_be32(crc.crc32(0, out))
+  out
+}
+
+fn put_body(edit out: List<u8>, answer: Answer) {
+  claim out == old out + layout.answer_body(answer)
+
   match answer {
     :welcome(session, grid) => {
       out.extend(session)
@@ -133,7 +144,11 @@ pub fn encode(token: Token, answer: Answer) -> List<u8> {
     :plan_received(size) => out.put_be32(size)
     :discard(order, tiles) => {
       out.put_be32(order)
-      for tile in tiles { put_tile(edit out, tile) }
+      for at, tile in tiles {
+        invariant out == old out + layout.unsigned(order, 4) + tiles[..at].flat_map(layout.tile)
+
+        put_tile(edit out, tile)
+      }
     }
     :load(order, tile, edition) => {
       out.put_be32(order)
@@ -149,16 +164,20 @@ pub fn encode(token: Token, answer: Answer) -> List<u8> {
     :time_up(order) | :verdict(order, :ready) => out.put_be32(order)
     :verdict(order, :uncovered(legs)) => {
       out.put_be32(order)
-      for leg in legs { out.put_be16(u16(leg)) }
+      for at, leg in legs {
+        invariant out
+          == old out + layout.unsigned(order, 4) + legs[..at].flat_map(layout.leg_number)
+
+        out.put_be16(u16(leg))
+      }
     }
     :refused(reason) => out.push(reason.code)
   }
-
-  out.put_be32(crc.crc32(0, out))
-  out
 }
 
 fn put_tile(edit out: List<u8>, tile: Tile) {
+  claim out == old out + layout.tile(tile)
+
   out.put_be32(u32.wrap(tile.x))
   out.put_be32(u32.wrap(tile.y))
 }

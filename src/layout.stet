@@ -1,0 +1,53 @@
+// The tables of PROTOCOL.md, for proofs. The code that reads and writes bytes is proved against
+// these, so they share nothing with it.
+import crc
+import ./coverage { Edition }
+import ./geometry { Tile }
+import ./wire { Answer, Token }
+
+pub spec fn unsigned(n: Int, size: Int) -> [u8] { big_endian_bytes(n, size) }
+
+pub spec fn signed(n: Int) -> [u8] {
+  unsigned(if n < 0 { n + (1 << 32) } else { n }, 4)
+}
+
+pub spec fn tile(it: Tile) -> [u8] { signed(it.x) + signed(it.y) }
+
+pub spec fn edition(it: Edition) -> [u8] { unsigned(it.size, 4) + it.sha256[..] }
+
+pub spec fn leg_number(n: Int) -> [u8] { unsigned(n, 2) }
+
+// Whether these are a header, this body, and the checksum of both.
+pub spec fn is_datagram(bytes: [u8], kind: u8, token: Token, body: [u8]) -> Bool {
+  checked = ['F', 'C', 0x01, kind] + token[..] + body
+  bytes == checked + unsigned(crc.crc32_of(0, checked), 4)
+}
+
+pub spec fn answer_kind(answer: Answer) -> u8 {
+  match answer {
+    :welcome(_, _) => 0x81
+    :plan_received(_) => 0x82
+    :discard(_, _) => 0x83
+    :load(_, _, _) => 0x84
+    :fragment(_, _, _) => 0x85
+    :time_up(_) => 0x86
+    :verdict(_, verdict) => if verdict is :ready { 0x87 } else { 0x88 }
+    :refused(_) => 0x89
+  }
+}
+
+pub spec fn answer_body(answer: Answer) -> [u8] {
+  match answer {
+    :welcome(token, grid) => token[..] + unsigned(grid.tile_size, 4) + unsigned(grid.margin, 4)
+    :plan_received(size) => unsigned(size, 4)
+    :discard(order, tiles) => unsigned(order, 4) + tiles.flat_map(tile)
+    :load(order, which, its) => unsigned(order, 4) + tile(which) + edition(its)
+    :fragment(order, index, bytes) => unsigned(order, 4) + unsigned(index, 4) + bytes
+    :time_up(order) | :verdict(order, :ready) => unsigned(order, 4)
+    :verdict(order, :uncovered(legs)) => unsigned(order, 4) + legs.flat_map(leg_number)
+    :refused(:unknown_session) => [1]
+    :refused(:busy) => [2]
+    :refused(:bad_plan) => [3]
+    :refused(:too_large) => [4]
+  }
+}
