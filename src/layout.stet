@@ -3,7 +3,7 @@
 import crc
 import ./coverage { Edition }
 import ./geometry { Tile }
-import ./wire { Answer, Token }
+import ./wire { Answer, Request, Token }
 
 pub spec fn unsigned(n: Int, size: Int) -> [u8] { big_endian_bytes(n, size) }
 
@@ -49,5 +49,27 @@ pub spec fn answer_body(answer: Answer) -> [u8] {
     :refused(:busy) => [2]
     :refused(:bad_plan) => [3]
     :refused(:too_large) => [4]
+  }
+}
+
+pub spec fn request_kind(request: Request) -> u8 {
+  match request {
+    :hello => 0x01
+    :plan_part(_) => 0x02
+    :done(_, _) => 0x03
+    :ack(_, _) => 0x04
+    :bye => 0x05
+  }
+}
+
+pub spec fn is_request_body(bytes: [u8], request: Request) -> Bool {
+  match request {
+    :hello => bytes.size == 24
+    :plan_part(part) => bytes == unsigned(part.total, 4) + unsigned(part.offset, 4) + part.bytes
+    :done(order, none) => bytes == unsigned(order, 4)
+    :done(order, some(stored)) => bytes == unsigned(order, 4) + edition(stored)
+    :ack(order, window) =>
+      bytes == unsigned(order, 4) + unsigned(window.first, 4) + unsigned(window.received, 4)
+    :bye => bytes.is_empty()
   }
 }

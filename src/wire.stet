@@ -72,6 +72,18 @@ data Malformed {}
 pub fn parse(datagram: [u8]) -> Envelope? {
   claim never panics
 
+  // What's read is just what the datagram says, and its checksum is right.
+  claim if result is some(envelope) {
+    datagram.size >= 24
+      and layout.is_request_body(datagram[20..datagram.size - 4], envelope.request)
+      and layout.is_datagram(
+        datagram,
+        layout.request_kind(envelope.request),
+        envelope.token,
+        datagram[20..datagram.size - 4],
+      )
+  }
+
   var input = cursor.new(try (try without_checksum(datagram)).strip_prefix(magic))
   envelope = read_envelope(edit input) catch _ { return none }
   if input.is_at_end() { envelope } else { none }
@@ -80,45 +92,76 @@ pub fn parse(datagram: [u8]) -> Envelope? {
 // UDP's own checksum is weak, and optional. One wrong bit could move a route, or change which tile
 // is discarded, so a damaged datagram is treated as a lost one.
 fn without_checksum(datagram: [u8]) -> [u8]? {
+  claim if result is some(body) { datagram == body + layout.unsigned(crc.crc32_of(0, body), 4) }
+
   body = try datagram.slice(0, datagram.size - 4)
   if datagram.be32(body.size) == crc.crc32(0, body) { body } else { none }
 }
 
 fn read_envelope(edit input: Cursor) -> Envelope {
   kind = input.u8()
-  var token = [u8(0); token_size]
-  for edit byte in token { byte = input.u8() }
+  token = read_array<token_size>(edit input)
+  Envelope { token, request: read_request(edit input, kind) }
+}
 
-  request: Request = match kind {
+fn read_request(edit input: Cursor, kind: u8) -> Request {
+  claim if succeeds and input.is_at_end() {
+    kind == layout.request_kind(result) and layout.is_request_body(old input.rest, result)
+  }
+
+  match kind {
     0x01 => {
       _ = input.bytes(hello_padding)
       :hello
     }
     0x02 => {
-      total = input.be32()
-      offset = input.be32()
+      total = read_u32(edit input)
+      offset = read_u32(edit input)
       bytes = input.bytes(input.remaining())
       if Int(offset) + bytes.size > total { fail Malformed {} }
       :plan_part(PlanPart { total, offset, bytes })
     }
-    0x03 => :done(input.be32(), if input.is_at_end() { none } else { read_edition(edit input) })
-    0x04 => :ack(input.be32(), Window { first: input.be32(), received: input.be32() })
+    0x03 =>
+      :done(read_u32(edit input), if input.is_at_end() { none } else { read_edition(edit input) })
+    0x04 => :ack(read_u32(edit input), Window {
+      first: read_u32(edit input),
+      received: read_u32(edit input),
+    })
     0x05 => :bye
     else => fail Malformed {}
   }
+}
 
-  Envelope { token, request }
+pub fn read_u32(edit input: Cursor) -> u32 {
+  claim if succeeds { old input.rest == layout.unsigned(result, 4) + input.rest }
+
+  input.be32()
+}
+
+pub fn read_i32(edit input: Cursor) -> i32 {
+  claim if succeeds { old input.rest == layout.signed(result) + input.rest }
+
+  i32.wrap(read_u32(edit input))
+}
+
+fn read_array<size>(edit input: Cursor) -> [u8; size] {
+  claim if succeeds { old input.rest == result[..] + input.rest }
+
+  var array = [u8(0); size]
+  for at, byte in input.bytes(size) { array[at] = byte }
+  array
 }
 
 pub fn read_tile(edit input: Cursor) -> Tile {
-  Tile { x: i32.wrap(input.be32()), y: i32.wrap(input.be32()) }
+  claim if succeeds { old input.rest == layout.tile(result) + input.rest }
+
+  Tile { x: read_i32(edit input), y: read_i32(edit input) }
 }
 
 pub fn read_edition(edit input: Cursor) -> Edition {
-  size = input.be32()
-  var sha256 = [u8(0); 32]
-  for edit byte in sha256 { byte = input.u8() }
-  Edition { size, sha256 }
+  claim if succeeds { old input.rest == layout.edition(result) + input.rest }
+
+  Edition { size: read_u32(edit input), sha256: read_array<32>(edit input) }
 }
 
 pub fn encode(token: Token, answer: Answer) -> List<u8> {
