@@ -1,8 +1,10 @@
 // The tables of PROTOCOL.md, for proofs. The code that reads and writes bytes is proved against
 // these, so they share nothing with it.
 import crc
-import ./coverage { Edition }
-import ./geometry { Tile }
+import ./corridor { Leg }
+import ./coverage { Edition, Editions }
+import ./geometry { Point, Tile }
+import ./plan { Plan }
 import ./wire { Answer, Request, Token }
 
 pub spec fn unsigned(n: Int, size: Int) -> [u8] { big_endian_bytes(n, size) }
@@ -72,4 +74,37 @@ pub spec fn is_request_body(bytes: [u8], request: Request) -> Bool {
       bytes == unsigned(order, 4) + unsigned(window.first, 4) + unsigned(window.received, 4)
     :bye => bytes.is_empty()
   }
+}
+
+// ## The plan
+
+pub spec fn point(it: Point) -> [u8] { signed(it.x) + signed(it.y) }
+
+pub spec fn spots(points: [Point]) -> [u8] { unsigned(points.size, 1) + points.flat_map(point) }
+
+pub spec fn leg(it: Leg) -> [u8] { point(it.to) + spots(it.spots) }
+
+// Only the first leg's beginning is written, so the others have to begin where the last one ended.
+pub spec fn is_joined(legs: [Leg]) -> Bool {
+  every at in 1..legs.size { legs[at].from == legs[at - 1].to }
+}
+
+pub spec fn route(legs: [Leg]) -> [u8] {
+  first = legs.first() else return []
+  point(first.from) + unsigned(legs.size, 2) + legs.flat_map(leg)
+}
+
+pub spec fn held_tile(entry: MapEntry<Tile, Edition>) -> [u8] {
+  tile(entry.key) + edition(entry.value)
+}
+
+pub spec fn inventory(held: Editions) -> [u8] {
+  unsigned(held.size, 4) + held.entry_list().flat_map(held_tile)
+}
+
+pub spec fn whole_plan(it: Plan) -> [u8] {
+  unsigned(it.pad_time.seconds(), 2)
+    + unsigned(it.capacity, 8)
+    + route(it.route)
+    + inventory(it.held)
 }

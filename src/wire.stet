@@ -132,10 +132,22 @@ fn read_request(edit input: Cursor, kind: u8) -> Request {
   }
 }
 
+pub fn read_u16(edit input: Cursor) -> u16 {
+  claim if succeeds { old input.rest == layout.unsigned(result, 2) + input.rest }
+
+  input.be16()
+}
+
 pub fn read_u32(edit input: Cursor) -> u32 {
   claim if succeeds { old input.rest == layout.unsigned(result, 4) + input.rest }
 
   input.be32()
+}
+
+pub fn read_u64(edit input: Cursor) -> u64 {
+  claim if succeeds { old input.rest == layout.unsigned(result, 8) + input.rest }
+
+  input.be64()
 }
 
 pub fn read_i32(edit input: Cursor) -> i32 {
