@@ -71,11 +71,17 @@ spec fn Link.may_send(self, answer: Answer) -> Bool {
 // If an answer can't be sent, the drone asks again, as it does when one is lost.
 fn Link.send(self, answer: Answer) {
   proved require @may_send(answer)
+  claim Udp.reply called
+  claim before Udp.reply(_, to, bytes) { to == @drone and bytes == wire.encode(@token, answer) }
 
   _ = Udp.reply(@socket, @drone, wire.encode(@token, answer))
 }
 
 fn Link.receive(self) -> Request fails Ended {
+  claim if succeeds {
+    last sessions.next_request(@token, _) returned some(request) and request == result
+  }
+
   request = sessions.next_request(@token, max_silence) else fail Ended {}
   if request is :bye or Clock.monotonic() - @opened_at > max_lifetime { fail Ended {} }
   request

@@ -29,6 +29,10 @@ claim before Link.send(to, answer) inside loading.run {
   }
 }
 
+// These two have rules for what they send, and nothing else sends a datagram.
+claim never uses Udp except [Udp.listen, Udp.receive, Udp.reply]
+claim never uses Udp.reply except [Link.send, server.route]
+
 // The exit code is 2 for a bad option, and 1 for any other failure.
 fn main() -> u8 {
   options = cli.read<Options>("corridor") catch e { return cli.report(e) }

@@ -37,6 +37,9 @@ fn next_session(socket: net.Socket, grid: Grid) -> tasks.Next<Link> {
 
 // The sender may be forged here, so no answer is larger than its request.
 fn route(socket: net.Socket, sender: net.Peer, envelope: Envelope, grid: Grid) -> Link? {
+  // Orders and verdicts only come from a Link, which has rules for them.
+  claim before Udp.reply(_, to, bytes) { to == sender and bytes.get(3) is some(0x81 | 0x89) }
+
   if envelope.request is :hello {
     token = wire.random_token()
     shared_state.change(Sessions, (state, _) => state.invite(token, sender))

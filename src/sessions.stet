@@ -46,6 +46,13 @@ pub fn State.invite(edit self, token: Token, drone: net.Peer) {
 // Returns true if the request opened a session, which then needs a task.
 pub fn State.deliver(edit self, edit tx: Tx, sender: net.Peer, envelope: Envelope) -> Bool
     fails Refusal {
+  // **A stranger's datagram changes no session.** It takes the token, from the address that got it.
+  claim every token: Token {
+    @open.get(token) == (old @open).get(token)
+      or (token == envelope.token
+        and (old @open.get(token)?.drone == sender or (old @invited).get(token) == sender))
+  }
+
   Envelope { token, request } = envelope
   if edit @open.get_to_edit(token) is some(session) and session.drone == sender {
     if session.inbox.size < max_waiting_requests { _ = session.inbox.push_unique(request) }
