@@ -30,3 +30,27 @@ test "the limit is on the whole route" {
   expect Corridor.of([half, half], grid).tiles.size == 50_000
   expect Corridor.of([half, half, Leg { ..half, from: end }], grid) fails TooManyTiles {}
 }
+
+type Near = Int where -400 <= it <= 400
+type Xy = (Near, Near)
+type Stops = List<(Xy, Xy, List<Xy>)> where it.size <= 6
+
+// The proofs only rule out too few tiles. One too many could hold back a drone that's ready.
+test "a leg has no tile but those of its own triangles, and the corridor none but its legs'" (
+  stops: Stops,
+) {
+  var route = List<Leg>(), from = point(0, 0)
+  for (end, spot, more_spots) in stops {
+    to = point(end.0, end.1)
+    route.push(Leg { from, to, spots: ([spot] + more_spots).map(((x, y)) => point(x, y)) })
+    from = to
+  }
+
+  corridor = Corridor.of(route, grid)
+  expected = route.map(leg => leg.spots.flat_map(spot => {
+    geometry.tiles_near(Triangle { a: leg.from, b: leg.to, c: spot }, grid, 100)
+  }))
+
+  expect corridor.legs == expected.map(tiles => Set.of(tiles))
+  expect corridor.tiles == Set.of(expected.flat_map(tiles => tiles))
+}

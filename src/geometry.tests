@@ -96,3 +96,28 @@ test "exactly the model's tiles are found, each once" (
   found = tiles_near(triangle, Grid { tile_size: size, margin }, 1000)
   expect found.map(tile => (Int(tile.x), Int(tile.y))).sorted() == expected
 }
+
+type Scale = Int where 1 <= it <= 140_000
+
+// The model only has small numbers, so this carries its result over to a map of any real size.
+test "the same tiles are found at any scale, and far from the origin" (
+  corners: [(Small, Small); 3],
+  size: SmallSize,
+  margin: SmallMargin,
+  scale: Scale,
+  shift: Small,
+) {
+  small = corners.map(((x, y)) => point(x, y))
+  expected = tiles_near(
+    Triangle { a: small[0], b: small[1], c: small[2] },
+    Grid { tile_size: size, margin },
+    1000,
+  )
+
+  tiles_east = shift * (2_000_000 / (size * scale))
+  large = small.map(p => point((p.x + tiles_east * size) * scale, p.y * scale))
+  grid = Grid { tile_size: size * scale, margin: margin * scale }
+  found = tiles_near(Triangle { a: large[0], b: large[1], c: large[2] }, grid, 1000)
+  expect found.map(tile => (tile.x - tiles_east, tile.y)).sorted()
+    == expected.map(tile => (Int(tile.x), tile.y)).sorted()
+}

@@ -57,6 +57,20 @@ fn largest_tile(port: net.Port) {
   if drone.tiles.get((0, -1)) != contents { panic("the tile differs") }
 }
 
+// On a real disk too, a remembered hash doesn't hide a revision of the same size.
+fn revision(port: net.Port) {
+  publish((0, 7), "hills")
+  publish((1, 7), "roads")
+  _ = tasks.sleep(4s)
+
+  var drone = drone_between((0, 7), (1, 7))
+  radio = Radio(port)
+  radio.run_until(edit drone, it => it.tiles.size == 2)
+  publish((0, 7), "lakes")
+  radio.load(edit drone, :ready)
+  if drone.tiles.get((0, 7)) != "lakes".bytes { panic("the revision wasn't loaded") }
+}
+
 // Each of its 100,000 tiles displaces one of the 100,000 that the drone holds.
 fn largest_corridor(port: net.Port) {
   var drone = Drone { ..drone_between((0, 0), (99_999, 0)), capacity: 500_000 }
@@ -135,6 +149,7 @@ fn main() {
 
   timed("the most drones", () => most_drones(port))
   timed("the largest tile", () => largest_tile(port))
+  timed("a revision", () => revision(port))
   timed("the largest corridor", () => largest_corridor(port))
   timed("the most legs", () => most_legs(port))
   timed("a flood of hellos", () => flood(port))
