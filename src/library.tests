@@ -55,12 +55,12 @@ test "a file that's rewritten as it's read is read again, and doesn't count as m
   (_, edition) = simulate(
     only: [],
     () => tasks.all(
-      () => for size in 2..=4 { file.write_at(0, "a".repeat(size)) },
+      () => for text in ["bb", "ccc", "dddd"] { file.write_at(0, text) },
       () => surveyed(0),
     ),
   )
 
-  expect [1, 2, 3, 4].any(size => edition == edition_of("a".repeat(size)))
+  expect ["a", "bb", "ccc", "dddd"].any(text => edition == edition_of(text))
 }
 
 test "a file that has settled is only read once" {
