@@ -1,5 +1,5 @@
 // The tables of PROTOCOL.md, for proofs. The code that reads and writes bytes is proved against
-// these, so they share nothing with it.
+// these, so they share only its types, and none of its constants or helpers.
 import crc
 import ./corridor { Leg }
 import ./coverage { Edition, Editions }

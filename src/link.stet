@@ -46,8 +46,18 @@ spec fn Link.may_load(self, tile: Tile, edition: Edition) -> Bool {
   used_bytes(after_load(@reported.held, tile, edition)) <= @reported.capacity
 }
 
+// Both rules go by what the drone has said, and not by the server's record of it.
+spec fn Link.may_send(self, answer: Answer) -> Bool {
+  match answer {
+    :discard(_, tiles) => @may_discard(tiles)
+    :load(_, tile, edition) => @may_load(tile, edition)
+    else => true
+  }
+}
+
 // **No leg is passed unless the drone has a current copy of every tile that it needs.** So it's
-// only told that it's ready if that's true of every leg.
+// only told that it's ready if that's true of every leg. The rule in main.stet says which
+// survey `current` has to come from.
 pub spec fn Link.may_announce(self, verdict: Verdict, current: Editions) -> Bool {
   every at, leg in @reported.route {
     every tile: Tile {
@@ -56,15 +66,6 @@ pub spec fn Link.may_announce(self, verdict: Verdict, current: Editions) -> Bool
           or (verdict is :uncovered(legs) and legs.has(at))
       }
     }
-  }
-}
-
-// Both rules go by what the drone has said, and not by the server's record of it.
-spec fn Link.may_send(self, answer: Answer) -> Bool {
-  match answer {
-    :discard(_, tiles) => @may_discard(tiles)
-    :load(_, tile, edition) => @may_load(tile, edition)
-    else => true
   }
 }
 
@@ -103,6 +104,10 @@ pub fn Link.receive_plan(edit self) -> Plan fails Ended | Refusal | NoAnswer {
 }
 
 fn Link.receive_parts(self) -> List<u8> fails Ended | Refusal {
+  claim if succeeds {
+    Link.receive returned :plan_part(_) and last Link.receive returned :done(0, _)
+  }
+
   // Every byte came in a part, and is where that part said. Every part agrees that none is missing.
   claim if succeeds {
     every at, byte in result {

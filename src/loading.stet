@@ -75,6 +75,7 @@ fn Loading.serve(edit self, edit link: Link, library: Library) fails Ended | NoA
 fn Loading.conclude(self, link: Link, library: Library) -> Bool fails NoAnswer {
   proved require @follows(link)
 
+  // The rule in main.stet rests on this.
   claim before Link.send(to, answer) {
     if answer is :verdict(_, verdict) {
       last Library.survey returned current and to.may_announce(verdict, current)

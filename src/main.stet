@@ -6,6 +6,7 @@ import io
 import net
 import serving
 import tasks
+import ./coverage
 import ./geometry { Grid, Margin, TileSize }
 import ./library { Hashes, Library }
 import ./link { Link }
@@ -25,9 +26,13 @@ claim before Link.send(to, answer) inside loading.run {
   if answer is :verdict(_, verdict) {
     last Library.survey returned current
       and to.may_announce(verdict, current)
+      and last coverage.judge returned verdict
       and after Link.receive returned _ { Library.survey returned _ }
   }
 }
+
+// Its claims say that a verdict is exact, and isn't given too soon.
+claim never uses Link.announce except [loading.Loading.conclude]
 
 // These two have rules for what they send, and nothing else sends a datagram.
 claim never uses Udp except [Udp.listen, Udp.receive, Udp.reply]

@@ -40,6 +40,8 @@ fn route(socket: net.Socket, sender: net.Peer, envelope: Envelope, grid: Grid) -
   // Orders and verdicts only come from a Link, which has rules for them.
   claim before Udp.reply(_, to, bytes) { to == sender and bytes.get(3) is some(0x81 | 0x89) }
 
+  claim before sessions.State.deliver(_, _, from, given) { from == sender and given == envelope }
+
   if envelope.request is :hello {
     token = wire.random_token()
     shared_state.change(Sessions, (state, _) => state.invite(token, sender))

@@ -35,6 +35,8 @@ pub fn new() -> SharedState<State> { shared_state.new(State {}, State.visit_tabl
 
 // A flood of hellos pushes out old invitations, and takes no more memory.
 pub fn State.invite(edit self, token: Token, drone: net.Peer) {
+  claim identical(@open, old @open)
+
   if @invited.size() >= max_invitations and @oldest_first.pop_front() is some(oldest) {
     @invited.remove(oldest)
   }
