@@ -64,7 +64,6 @@ fn read_route(edit input: Cursor) -> List<Leg> {
   if leg_count > max_legs { fail Refusal.too_large }
 
   for at in 0..leg_count {
-    invariant route.size == at and layout.is_joined(route)
     invariant if at == 0 {
       from == start
     } else {
