@@ -72,3 +72,10 @@ test "a file that has settled is only read once" {
   expect opened > 0
   expect surveyed(0) == edition_of("hills") and Disk.open.calls.size == opened
 }
+
+test "drones that ask about a settled file at once don't each read it" {
+  Fs.files["tiles/0_0.tile"] = copy "hills".bytes
+  _ = tasks.sleep(10s)
+  expect tasks.map_index(64, _ => surveyed(0)).all(edition => edition == edition_of("hills"))
+  expect Disk.open.calls.size == 1
+}
