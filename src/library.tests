@@ -79,3 +79,28 @@ test "drones that ask about a settled file at once don't each read it" {
   expect tasks.map_index(64, _ => surveyed(0)).all(edition => edition == edition_of("hills"))
   expect Disk.open.calls.size == 1
 }
+
+type Column = Int where 0 <= it <= 3
+type Milliseconds = Int where 0 <= it <= 30
+data Visit { delay: Milliseconds, columns: List<Column> }
+type Visits = List<Visit> where it.size <= 8
+
+// The first round is as after a restart, and the second as after a new release of the map.
+test "however surveys overlap, they're right, and each revision is read just once" (
+  visits: Visits,
+) {
+  io.make_folders("tiles")
+  for release in ["old", "new"] {
+    for x in 0..=3 { io.save("tiles/{x}_0.tile", "{release} {x}") }
+    _ = tasks.sleep(10s)
+
+    opened = Disk.open.calls.size
+    _ = tasks.map(visits, visit => {
+      _ = tasks.sleep(Duration.from_ms(visit.delay))
+      expected = Map.of(visit.columns, x => (tile(i32(x)), edition_of("{release} {x}")))
+      expect library().survey(Set.of(expected.keys())) == expected
+    })
+
+    expect Disk.open.calls.size - opened == Set.of(visits.flat_map(visit => visit.columns)).size
+  }
+}
