@@ -8,6 +8,7 @@ import shared_state { SharedState, Table, Visitor }
 import system { FileTime }
 import tasks
 import unix
+import server/slots
 import ./coverage { Edition, Editions }
 import ./geometry { Tile }
 
@@ -74,18 +75,27 @@ pub fn Library.survey(self, tiles: Set<Tile>) -> Editions fails NoAnswer {
   current
 }
 
-// Only reads the file if it has changed.
+// Only reads the file if it has changed. Sessions that ask at once take turns, so that the first
+// one's hash serves them all.
 pub fn Library.edition(self, tile: Tile) -> Edition fails io.Error | NoAnswer {
   if not tasks.yield_now() { fail NoAnswer {} }
+  if @remembered(tile) is some(edition) { return edition }
 
-  path = @path(tile)
-  stamp = Stamp.of(file_details.metadata(path, true) else fail io.error(path, :missing))
-  if shared_state.read(Hashes, known => copy known.tiles.get(tile)) is some((seen, edition))
-      and seen == stamp {
-    return edition
+  found = slots.run_when_free("tile {tile}", () => 1, forever, () => {
+    @remembered(tile) else @read_once(tile).edition
+  }) catch io.Error { reason: :changed, .. } {
+    return @read(tile).edition  // This may wait for the file's writer, so it doesn't hold the turn.
   }
 
-  @read(tile).edition
+  found else fail NoAnswer {}
+}
+
+// Returns none unless the file is just as it was when it was last read.
+fn Library.remembered(self, tile: Tile) -> Edition? fails io.Error {
+  path = @path(tile)
+  stamp = Stamp.of(file_details.metadata(path, true) else fail io.error(path, :missing))
+  (seen, edition) = try shared_state.read(Hashes, known => copy known.tiles.get(tile))
+  if seen == stamp { edition } else { none }
 }
 
 // A file that changes as it's read has been revised, and isn't missing, so this reads it again.

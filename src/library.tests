@@ -104,3 +104,17 @@ test "however surveys overlap, they're right, and each revision is read just onc
     expect Disk.open.calls.size - opened == Set.of(visits.flat_map(visit => visit.columns)).size
   }
 }
+
+test "a survey that's stopped doesn't hold up another that's waiting for the same file" {
+  Fs.files["tiles/0_0.tile"] = copy "hills".bytes
+  _ = tasks.sleep(10s)
+  patience = 1ms * each(0..10)
+  (_, edition) = tasks.all(
+    () => {
+      _ = tasks.limit_waits(patience, () => surveyed(0) catch NoAnswer(_) { none })
+    },
+    () => surveyed(0),
+  )
+
+  expect edition == edition_of("hills")
+}
