@@ -1,7 +1,7 @@
 // What a drone is sent, told to discard and told at the end, through the real main.
 import tasks
 import server/scenarios { checkpoint, kill, remove_file, start, wait, write_file }
-import ./drone { Drone, Leg }
+import ./drone { Drone, Leg, Outcome }
 import ./scene {
   ask, columns, drone_through, finish, outcome_for, publish, run_until, stall, terrain, text_of,
   with_tiles,
@@ -160,6 +160,44 @@ test "a tile that only fits once a later one has shrunk is loaded" {
     var drone = Drone { ..drone_through([0, 1], holding: [(1, "bbbb")]), capacity: 4 }
     expect finish(edit drone) == :ready and columns(drone.loads) == [1, 0]
   })
+}
+
+// ## The earliest legs first
+
+test "a later leg doesn't take the room that a tile needs for its second try" {
+  with_tiles(["aa", "bb", "cc"], () => {
+    var drone = Drone { ..drone_through([0, 1, 2]), capacity: 4 }
+    run_until(edit drone, it => it.order == 1)
+    drone.stage = :waiting([])
+    expect finish(edit drone) == :uncovered([1])
+  })
+}
+
+test "the room that a smaller revision frees goes to the earliest leg" {
+  with_tiles(["aaa", "b", "ccc"], () => {
+    drone = Drone { ..drone_through([0, 1, 2], holding: [(1, "bbbb")]), capacity: 4 }
+    expect outcome_for(drone) == :uncovered([1])
+  })
+}
+
+test "a revision on the first leg doesn't wait for later legs to use up the pad time" {
+  with_tiles(List.filled(12, "a"), () => {
+    var drone = Drone { ..drone_through(List.filled_by(12, x => x)), pad_seconds: 60 }
+    run_until(edit drone, it => it.order == 2)
+    publish(0, "b")
+    expect finish_slowly(edit drone, 8s) == :uncovered([6, 7, 8, 9, 10])
+  })
+}
+
+// Each order takes it this long.
+fn finish_slowly(edit drone: Drone, pace: Duration) -> Outcome {
+  while drone.outcome is none {
+    order = drone.order
+    wait(pace)
+    run_until(edit drone, it => it.order > order or it.outcome is not none)
+  }
+
+  drone.outcome else never
 }
 
 // ## Revisions
