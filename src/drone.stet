@@ -155,7 +155,7 @@ fn Drone.add_fragment(edit self, index: u32, bytes: [u8]) -> Bool {
 }
 
 // Keeps its old copy unless the new one is whole and sound, and reports what's then in its storage.
-fn Drone.end_load(edit self) -> Bool {
+pub fn Drone.end_load(edit self) -> Bool {
   :receiving(transfer) = @stage else return false
   tile = transfer.tile
   if not transfer.arrived.has(false) and edition(transfer.bytes) == transfer.edition {

@@ -189,15 +189,65 @@ test "a revision on the first leg doesn't wait for later legs to use up the pad 
   })
 }
 
-// Each order takes it this long.
-fn finish_slowly(edit drone: Drone, pace: Duration) -> Outcome {
-  while drone.outcome is none {
-    order = drone.order
-    wait(pace)
-    run_until(edit drone, it => it.order > order or it.outcome is not none)
+type Failures = Int where 0 <= it <= 2
+type Small = Int where 1 <= it <= 5
+data Stop { size: Small, old_size: Small? }
+
+// An outdated copy is never discarded, so a later leg keeps the smaller of it and its revision.
+test "a drone that's short of room gets as many of its first legs as could fit" (
+  stops: [Stop; 5],
+  free: Small,
+  bad_writes: Failures,
+) {
+  var drone = Drone { ..drone_through([0, 0, 1, 2, 3, 4]), bad_writes }
+  for x, stop in stops {
+    if stop.old_size is some(size) { drone.tiles[(x, 0)] = copy "o".repeat(size).bytes }
   }
 
+  drone.capacity = drone.used_bytes() + free
+  texts = stops.map(stop => "n".repeat(stop.size))
+  gives_up_at = each(1..=3)
+  with_tiles(texts.map(text => text[..]), () => {
+    run_until(edit drone, it => it.order == gives_up_at or it.outcome is not none)
+    if bad_writes < 2 { _ = drone.end_load() }
+    _ = finish(edit drone)
+  })
+
+  for leg in 0..5 {
+    kept = stops[leg + 1..].sum(stop => min(stop.size, stop.old_size else 0))
+    if stops[..=leg].sum(stop => stop.size) + kept <= drone.capacity {
+      expect text_of(drone, leg) == texts[leg]
+    }
+  }
+}
+
+// All the trouble is in the first 20 seconds, and 60 aren't enough for the whole route.
+test "a drone that's short of time is only left without its last legs" (
+  revised: Small,
+  orders_given: Small,
+  bad_writes: Failures,
+) {
+  pace = each(2s, 4s)
+  with_tiles(List.filled(40, "a"), () => {
+    var drone = Drone { ..drone_through(List.filled_by(40, x => x)), pad_seconds: 60, bad_writes }
+    for _ in 0..orders_given { take_time(edit drone, pace) }
+    publish(revised - 1, "b")
+
+    :uncovered(legs) = finish_slowly(edit drone, pace) else panic("it had time for them all")
+    expect legs[0] >= 5 and legs == List.filled_by(legs.size, at => 39 - legs.size + at)
+  })
+}
+
+// Each order takes it this long.
+fn finish_slowly(edit drone: Drone, pace: Duration) -> Outcome {
+  while drone.outcome is none { take_time(edit drone, pace) }
   drone.outcome else never
+}
+
+fn take_time(edit drone: Drone, pace: Duration) {
+  order = drone.order
+  wait(pace)
+  run_until(edit drone, it => it.order > order or it.outcome is not none)
 }
 
 // ## Revisions
