@@ -21,7 +21,12 @@
 
 ## Other rules
 - Tiles are loaded leg by leg, so a drone that's short of time or room gets its earliest legs first.
-- A tile that can't fit is skipped, nothing is discarded for it, and later tiles are still loaded.
+- If a tile doesn't fit, outdated copies that are larger than their revisions are replaced first,
+  whichever leg they're on, until it does.
+- A tile that still can't fit is skipped, nothing is discarded for it, and later tiles are loaded.
+- A transfer that fails is tried again at once.
+- While later legs load, earlier tiles are checked for revisions every 10 seconds. If that check and
+  its loads are slow, the next waits four times as long as they took.
 - Spare tiles are discarded only when room is needed, in the order that the drone listed them.
 - An outdated copy of a needed tile is never discarded. It stays until its replacement has arrived.
 - One revision of a tile is tried three times in a session, and then its legs are uncovered. A new

@@ -97,7 +97,7 @@ fn Inventory.room_for(self, tile: Tile) -> Int {
   @capacity - @needed_bytes - @spare_bytes + @size_of(tile)
 }
 
-fn Inventory.size_of(self, tile: Tile) -> u32 {
+pub fn Inventory.size_of(self, tile: Tile) -> u32 {
   if @needed.get(tile) is some(edition) { edition.size } else { 0 }
 }
 

@@ -12,6 +12,9 @@ import ./wire { Refusal }
 // A tile that keeps failing is given up on, so that the drone hears of it before its time is up.
 const max_attempts = 3
 
+// How soon a revision on an earlier leg is noticed, while later ones are loading.
+const look_back_period = 10s
+
 // How often the latest edition of a tile has been tried.
 data Attempts { edition: Edition, count: Int }
 
@@ -58,16 +61,59 @@ fn Loading.serve(edit self, edit link: Link, library: Library) fails Ended | NoA
   proved require @follows(link)
 
   loop {
-    for tile in @inventory.corridor.tiles.keys() {
-      if not @has_time() { break }
-
-      // The survey in `conclude` logs the tiles that can't be read.
-      edition = library.edition(tile) catch io.Error(_) { continue }
-      if @should_load(tile, edition) { @load(edit link, library, tile, edition) }
-    }
-
+    @load_in_order(edit link, library)
     if @conclude(link, library) { link.wait_for_repeat() }
   }
+}
+
+// Gives each tile a turn, beginning with the first leg's. Now and then it goes back over the
+// earlier ones, so that a revision there doesn't wait until later legs have used up the time.
+fn Loading.load_in_order(edit self, edit link: Link, library: Library) fails Ended | NoAnswer {
+  proved require @follows(link)
+  claim if succeeds { @follows(link) }
+
+  tiles = @inventory.corridor.tiles.keys()
+  var may_shrink = tiles.filter(tile => @inventory.needed.has(tile)).reversed()
+  var look_back_at = Clock.monotonic() + look_back_period
+  for at, tile in tiles {
+    @take_turn(edit link, library, tile, edit may_shrink)
+
+    began = Clock.monotonic()
+    if began < look_back_at { continue }
+    for earlier in tiles[..=at] { @take_turn(edit link, library, earlier, edit may_shrink) }
+
+    // However long the corridor is, most of the time goes to getting further along it.
+    ended = Clock.monotonic()
+    look_back_at = ended + max(look_back_period, (ended - began) * 4)
+  }
+}
+
+// Loads the tile if it should be. `may_shrink` is a stack of the drone's copies. If the tile
+// doesn't fit, those with smaller revisions are replaced first, or a later leg would get that room.
+fn Loading.take_turn(
+  edit self,
+  edit link: Link,
+  library: Library,
+  tile: Tile,
+  edit may_shrink: List<Tile>,
+) fails Ended | NoAnswer {
+  proved require @follows(link), @inventory.corridor.tiles.has(tile)
+  claim if succeeds { @follows(link) }
+  claim identical(@inventory.corridor, old @inventory.corridor)
+
+  edition = @look_at(library, tile) else return
+  while not @inventory.could_fit(tile, edition.size) and may_shrink.pop() is some(other) {
+    revision = @look_at(library, other) else continue
+    if revision.size < @inventory.size_of(other) { @load(edit link, library, other, revision) }
+  }
+
+  @load(edit link, library, tile, edition)
+}
+
+// Returns none if the time is up, or the tile can't be read. The survey in `conclude` logs that.
+fn Loading.look_at(self, library: Library, tile: Tile) -> Edition? fails NoAnswer {
+  if not @has_time() { return none }
+  library.edition(tile) catch io.Error(_) { none }
 }
 
 // Sends the verdict, or returns false if there's more to load. Any tile may have been revised since
@@ -153,15 +199,19 @@ fn Loading.load(edit self, edit link: Link, library: Library, tile: Tile, expect
   claim if succeeds { @follows(link) }
   claim identical(@inventory.corridor, old @inventory.corridor)
 
+  if not @should_load(tile, expected) { return }
   snapshot = library.read(tile) catch io.Error(problem) {
     Log.line("a tile can't be sent: {problem}")
     return @count_attempt(tile, expected)
   }
 
-  // It may have been revised just now.
-  if not @should_load(tile, snapshot.edition) { return }
+  // It may have been revised just now. If a try fails, the next comes before any later tile can
+  // take the time or the room.
+  while @should_load(tile, snapshot.edition) {
+    invariant @follows(link) and identical(@inventory.corridor, old @inventory.corridor)
 
-  @count_attempt(tile, snapshot.edition)
-  link.discard(@inventory.make_room(tile, snapshot.edition.size))
-  @inventory.record(tile, link.load(tile, snapshot, @deadline))
+    @count_attempt(tile, snapshot.edition)
+    link.discard(@inventory.make_room(tile, snapshot.edition.size))
+    @inventory.record(tile, link.load(tile, snapshot, @deadline))
+  }
 }
