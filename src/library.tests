@@ -118,3 +118,9 @@ test "a survey that's stopped doesn't hold up another that's waiting for the sam
 
   expect edition == edition_of("hills")
 }
+
+test "a survey that's stopped as it reads a file doesn't take that tile for missing" {
+  Fs.files["tiles/0_0.tile"] = copy "hills".bytes
+  expect tasks.limit_waits(1ms, () => surveyed(0)) fails NoAnswer {}
+  expect Log.line never called
+}
