@@ -124,3 +124,22 @@ test "a survey that's stopped as it reads a file doesn't take that tile for miss
   expect tasks.limit_waits(1ms, () => surveyed(0)) fails NoAnswer {}
   expect Log.line never called
 }
+
+test "whenever it's stopped, the library gives the right answer or none at all" {
+  for x in 0..2 { Fs.files["tiles/{x}_0.tile"] = copy "hills".bytes }
+  _ = tasks.sleep(each(0s, 10s))
+  (patience, is_survey) = (1ms * each(0..20), each(true, false))
+  are_right = tasks.map_index(2, _ => {
+    tasks.limit_waits(patience, () => finds_hills(is_survey)) catch NoAnswer(_) { true }
+  })
+
+  expect not are_right.has(false)
+}
+
+fn finds_hills(is_survey: Bool) -> Bool {
+  if is_survey {
+    return library().survey(Set.of([tile(0), tile(1)])).size == 2
+  }
+
+  library().read(tile(0)).edition == edition_of("hills")
+}
