@@ -117,7 +117,10 @@ fn Library.read_once(self, tile: Tile) -> Snapshot fails io.Error | NoAnswer {
   opened_at = Clock.now()
   file = file_details.open_regular_file(@path(tile))
   stamp = Stamp.of(file_details.metadata_of(file))
-  bytes = file.fail_if_changed(() => file.read_all(max_tile_size))
+  bytes = file.fail_if_changed(() => file.read_all(max_tile_size)) catch problem {
+    if tasks.is_canceled() { fail NoAnswer {} }  // That says nothing about the file.
+    fail problem
+  }
 
   // An empty file is most likely one that's about to be written.
   if bytes.is_empty() { fail file.error(:missing) }
