@@ -145,6 +145,17 @@ test "whatever the disk does, a drone that's ready has the right tiles" {
   })
 }
 
+test "a tile that was hashed and then can't be opened is tried three times" {
+  (failures, outcome) = each((2, Outcome.ready), (3, Outcome.uncovered([0])))
+  with_tiles(["a"], () => {
+    wait(10s)  // The server remembers the hashes of files that are this old.
+    expect outcome_for(drone_through([0, 0]), "first") == :ready
+
+    for _ in 0..failures { Disk.open.answer_next(:failed(:too_many)) }
+    expect outcome_for(drone_through([0, 0])) == outcome
+  })
+}
+
 test "many spare tiles are discarded in several orders" {
   with_tiles([terrain(300)], () => {
     spare = List.filled_by(300, i => (i + 1, "z"))
