@@ -1,26 +1,7 @@
 # Notes
 
 ## Open questions about the spec
-- **Who names the emergency landing spots?** The spec doesn't say. Here they're part of the planned
-  route, at least one for each leg, since only the drone knows where it would divert to.
-- **Where does a path to a spot begin?** An emergency can come anywhere on a leg, so every straight
-  path from any point of the leg counts, and not just those from its ends.
-- **Where do tiles come from?** Here they're files in a folder, and the operator revises a tile by
-  replacing its file. A copy is current if it has the same size and SHA-256 as that file.
-- **Must drones sign in?** The spec asks for no sign-in, so there's none. Whoever can reach the port
-  can read the tiles, and whoever can read a drone's traffic can forge the server's answers. Four
-  addresses can also take all 256 sessions, and keep every drone out.
-- **How fresh must "current" be?** The last survey looks at the tiles one by one, so a drone can be
-  told that it's ready though a tile was revised after its look. That's usually under a second, but
-  about a second more for each GB that has to be hashed, as when the whole map has just been copied
-  in again. Surveying until nothing changes would narrow it, but hold up verdicts during an update.
-- **Will tiles ever be written in place?** Here they have to be renamed into place. A file that's
-  half written is sent as a revision, and its drone is ready. A write through `mmap` may leave the
-  file's times alone, and then drones are ready with the old copy. Hashes that the map's publisher
-  supplies would catch the first, and hashing every file for each verdict the second.
-- **How much memory may it use?** Each session holds the tile that it's sending, so 256 drones with
-  16 MiB tiles take 4.2 GB. Under a smaller limit, sessions that don't fit end, and their drones
-  have to begin again. They could instead wait their turn, or share one copy of a tile.
+None.
 
 ## Rules that must always hold
 1. No tile that the corridor touches is overlooked, even if it only touches at a corner.
@@ -29,9 +10,33 @@
 4. A tile that's revised during loading is loaded again, if there's time and room.
 5. A drone is never told to discard a tile that its route needs.
 6. A drone is never sent a tile that it has no room for.
-7. A lost, damaged, repeated, late or stranger's datagram never breaks any of these.
+7. A report is true. If things go as it assumes, loading takes exactly its loads, bytes and
+   discards, and leaves just the legs of its gaps uncovered.
+8. A check gives no order and uses no try. Apart from the time that it takes, the session goes on as
+   it would have.
+9. All pages with one number are of one report.
+10. A lost, damaged, repeated, late or stranger's datagram never breaks any of these.
 
 ## Other rules
+### Routes, tiles and limits
+- The drone names the emergency landing spots, as part of its route, and at least one for each leg.
+- A path to a spot is straight, and may begin at any point of the leg, and not just at its ends.
+- Tiles are files in a folder, and the operator revises a tile by replacing its file. A copy is
+  current if it has the same size and SHA-256 as that file.
+- Tiles have to be renamed into place. A file that's half written is sent as a revision, and its
+  drone is ready. A write through `mmap` may leave the file's times alone, and then drones are ready
+  with the old copy.
+- A verdict or a report rests on one survey, which looks at the tiles one by one. So a drone can be
+  told that it's ready though a tile was revised after its look. That's usually under a second, but
+  about a second more for each GB that has to be hashed, as when the whole map has just been copied
+  in again.
+- Drones don't sign in. Whoever can reach the port can read the tiles, and whoever can read a
+  drone's traffic can forge the server's answers. Four addresses can take all 256 sessions, and keep
+  every drone out.
+- Each session holds the tile that it's sending, so 256 drones with 16 MiB tiles take 4.2 GB. Under
+  a smaller limit, sessions that don't fit end, and their drones have to begin again.
+
+### Loading
 - Tiles are loaded leg by leg, so a drone that's short of time or room gets its earliest legs first.
 - If a tile doesn't fit, outdated copies that are larger than their revisions are replaced first,
   whichever leg they're on, until it does.
@@ -50,4 +55,26 @@
 - "Current" means when the server looked, which is after the drone's last order was done. A drone
   isn't called back for a revision that comes later.
 - The verdict comes as soon as nothing more can be loaded. It doesn't wait for a missing tile.
+
+### Checks
+- A check is answered between the whole plan and DONE 0, and between a verdict and the next order.
+  A plan that DONE 0 would get refused is refused at a check, and from then on.
+- Any check keeps its session alive, and the pad time runs on. The number 0 isn't a check.
+- A higher number than any that was answered gets a new report, from a fresh look at every tile of
+  the corridor. The latest number gets the same report, even after loading, and others get nothing.
+- A report says what loading would do from here if no file changed, every transfer worked, and any
+  pad time that's left were enough. If it's up when the look ends, nothing would be loaded or
+  discarded.
+- Each needed tile that would then have no current copy on the drone is a gap, on every leg that
+  needs it: once if it's within the leg's own margin, and otherwise once for each spot that needs it.
+- A gap's reason is the first that's true at that end: the server has no current copy, it wouldn't
+  fit with every spare gone, its revision has been tried three times, or the pad time is up.
+- A tile that's revised after a verdict, and could be loaded, counts as a load and not as a gap. A
+  report never makes a drone ready.
+
+### The log and the exit code
+- The line for an uncovered verdict gives, for each reason that applies, how many distinct tiles
+  have it, and the first of them on the route. A check logs no verdict.
+- Once the pad time is up, a verdict doesn't wait for a look at the tiles that the drone lacks. Their
+  reasons are found after it's sent, and are left out of the log if the server is stopped meanwhile.
 - The exit code is 0 after SIGTERM, 2 for a bad option or folder, and 1 for any other failure.
