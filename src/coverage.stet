@@ -53,7 +53,7 @@ pub fn judge(corridor: Corridor, held: Editions, current: Editions) -> Verdict {
   if legs.is_empty() { :ready } else { :uncovered(legs) }
 }
 
-fn is_covered(held: Editions, current: Editions, tile: Tile) -> Bool {
+pub fn is_covered(held: Editions, current: Editions, tile: Tile) -> Bool {
   edition = current.get(tile) else return false
   held.get(tile) == edition
 }

@@ -90,6 +90,16 @@ pub fn Library.edition(self, tile: Tile) -> Edition fails io.Error | NoAnswer {
   found else fail NoAnswer {}
 }
 
+// The size that `edition` would give, without reading the file.
+pub fn Library.size(self, tile: Tile) -> u32 fails io.Error | NoAnswer {
+  if not tasks.yield_now() { fail NoAnswer {} }
+  file = file_details.open_regular_file(@path(tile))
+  size = file_details.metadata_of(file).size
+  if size == 0 { fail file.error(:missing) }
+  if size > max_tile_size { fail file.error(:too_large) }
+  u32(size)
+}
+
 // Returns none unless the file is just as it was when it was last read.
 fn Library.remembered(self, tile: Tile) -> Edition? fails io.Error {
   path = @path(tile)

@@ -22,6 +22,9 @@ test "a tile is its file, unless that's missing, empty, too large or a folder" {
   all = Set.of([-1, 0, 1, 2, 3].map(x => tile(i32(x))))
   expect library().survey(all) == Map.of_pairs([(tile(-1), edition_of("hills"))])
   expect Log.line.calls.size == 1
+
+  expect library().size(tile(-1)) == 5
+  for x in 0..=3 { expect library().size(tile(i32(x))) fails io.Error { .. } }
 }
 
 test "a revision is noticed, even if it keeps the file's size and time" {

@@ -2,7 +2,8 @@
 import cores
 import io
 import ./corridor { Corridor }
-import ./coverage { Edition, is_exact }
+import ./coverage { Edition, Editions, is_exact }
+import ./gaps { Lacking, Reason }
 import ./geometry { Tile }
 import ./inventory { Inventory }
 import ./library { Library }
@@ -161,8 +162,37 @@ fn Loading.conclude(self, link: Link, library: Library) -> Bool fails NoAnswer {
 
   verdict = coverage.judge(@inventory.corridor, @inventory.needed, current)
   link.announce(verdict)
-  if link.drone.endpoint() is some(drone) { Log.line("{drone}: {verdict}") }
+  if link.drone.endpoint() is some(drone) {
+    // The verdict has been sent, so it's logged even if the server is stopped during this.
+    lacking = @find_lacking(library, tiles, current) catch NoAnswer(_) { Map() }
+    Log.line(gaps.with_reasons("{drone}: {verdict}", lacking))
+  }
+
   true
+}
+
+// `current` is from a survey of just the tiles in `surveyed`, which include all that the drone has.
+fn Loading.find_lacking(self, library: Library, surveyed: Set<Tile>, current: Editions) -> Lacking
+    fails NoAnswer {
+  var lacking: Lacking = Map()
+  for tile in @inventory.corridor.tiles {
+    if not surveyed.has(tile) {
+      lacking[tile] = @late_reason(library, tile) catch io.Error(_) { :no_copy }
+    } else if not coverage.is_covered(@inventory.needed, current, tile) {
+      edition = current.get(tile)
+      is_given_up = edition is some(it) and @has_given_up(tile, it)
+      lacking[tile] = gaps.reason_for(@inventory, tile, edition?.size, is_given_up)
+    }
+  }
+
+  lacking
+}
+
+// Once the time is up, hashing the rest of a corridor could hold up the session for minutes. So
+// this goes by the file's size, unless the tile has been tried.
+fn Loading.late_reason(self, library: Library, tile: Tile) -> Reason fails io.Error | NoAnswer {
+  is_given_up = @attempts.has(tile) and @has_given_up(tile, library.edition(tile))
+  gaps.reason_for(@inventory, tile, library.size(tile), is_given_up)
 }
 
 // Whether the drone has this edition, or has no room for it, or it has been tried three times.
@@ -179,11 +209,15 @@ spec fn Loading.has_run_out_of_time(self) -> Bool {
 fn Loading.should_load(self, tile: Tile, edition: Edition) -> Bool {
   @inventory.needed.get(tile) != edition
     and @inventory.could_fit(tile, edition.size)
-    and @attempts_at(tile, edition) < max_attempts
+    and not @has_given_up(tile, edition)
     and @has_time()
 }
 
 fn Loading.has_time(self) -> Bool { Clock.monotonic() < @deadline }
+
+fn Loading.has_given_up(self, tile: Tile, edition: Edition) -> Bool {
+  @attempts_at(tile, edition) >= max_attempts
+}
 
 fn Loading.attempts_at(self, tile: Tile, edition: Edition) -> Int {
   if @attempts.get(tile) is some(past) and past.edition == edition { past.count } else { 0 }

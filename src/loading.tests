@@ -126,7 +126,7 @@ test "loading goes on to the end of the pad time, however long that is" {
   })
 }
 
-test "once the time is up, only the tiles that the drone holds are looked at" {
+test "once the time is up, only the tiles that the drone holds are surveyed" {
   with_tiles(["a", "b"], () => {
     var drone = Drone { ..drone_through([0, 1, 2], holding: [(0, "a"), (1, "b")]), pad_seconds: 1 }
     run_until(edit drone, it => it.stage is :waiting(_))
@@ -170,6 +170,53 @@ test "a tile that only fits once a later one has shrunk is loaded" {
   with_tiles(["aaa", "b"], () => {
     var drone = Drone { ..drone_through([0, 1], holding: [(1, "bbbb")]), capacity: 4 }
     expect finish(edit drone) == :ready and columns(drone.loads) == [1, 0]
+  })
+}
+
+// ## Reasons in the log
+
+test "the log counts each uncovered tile once, under the first reason that's true of it" {
+  holds_old_copies = each(false, true)
+  with_tiles(["a", "", "too large", "d", "e", "f"], () => {
+    held = [(0, "x"), (1, "x"), (2, "x"), (4, "x"), (6, "x")]
+    var drone = drone_through([0, 6, 0], holding: if holds_old_copies { held } else { [] })
+    drone = Drone { ..drone, capacity: 8, pad_seconds: 10 }
+    for order in 1..=3 {
+      run_until(edit drone, it => it.order == order)
+      _ = drone.end_load()
+    }
+
+    run_until(edit drone, it => it.tiles.has((3, 0)))
+    wait(10s)
+    since = checkpoint()
+    expect finish(edit drone) == :uncovered([0, 1])
+    expect since.was_logged(
+      "uncovered([0, 1]); no current copy: 2 tiles, such as (1, 0)"
+        + "; no room: 1 tile, such as (2, 0); tried three times: 1 tile, such as (0, 0)"
+        + "; pad time up: 2 tiles, such as (4, 0)"
+    )
+  })
+}
+
+test "the log gives no reason that doesn't apply, and gives them after the longest verdict" {
+  with_tiles(["a"], () => {
+    since = checkpoint()
+    expect outcome_for(drone_through([0, 0]), "first") == :ready
+    expect outcome_for(drone_through(List.filled(513, 1))) is :uncovered(_)
+    lines = since.log_lines()
+    expect lines.any(line => line.ends_with(": ready"))
+    expect lines.any(line => line.ends_with("; no current copy: 1 tile, such as (1, 0)"))
+  })
+}
+
+test "once the time is up, the tiles that the drone lacks aren't read to find their reasons" {
+  with_tiles(["a", "b"], () => {
+    var drone = Drone { ..drone_through([0, 1]), pad_seconds: 1 }
+    run_until(edit drone, it => it.stage is :waiting(_))
+    wait(1s)
+    since = checkpoint()
+    expect finish(edit drone) == :uncovered([0]) and since.was_logged("pad time up: 2 tiles")
+    expect Disk.read_at never called and Disk.read_at_yielding never called
   })
 }
 
