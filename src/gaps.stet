@@ -1,5 +1,6 @@
-// Says why a drone lacks the tiles that it does.
-import ./geometry { Tile }
+// Says why a drone lacks the tiles that it does, and which parts of its route need them.
+import ./corridor { Corridor, Leg }
+import ./geometry { Grid, Point, Tile, Triangle }
 import ./inventory { Inventory }
 
 pub table Reason | code: u8 {
@@ -17,6 +18,51 @@ pub fn reason_for(inventory: Inventory, tile: Tile, size: u32?, is_given_up: Boo
   bytes = size else return :no_copy
   if not inventory.could_fit(tile, bytes) { return :no_room }
   if is_given_up { :given_up } else { :no_time }
+}
+
+// In place of a spot's number, for a tile that's within the margin of the leg itself.
+const whole_leg: u8 = 255
+
+// Legs and their spots are numbered from 0.
+pub data Gap { leg: u16, spot: u8, tile: Tile, reason: Reason }
+
+// Sorted by leg, spot, x and y.
+pub fn locate(corridor: Corridor, lacking: Lacking) -> List<Gap> {
+  var found = List<Gap>()
+  for at, leg in corridor.route {
+    if corridor.legs[at].any(tile => lacking.has(tile)) {
+      found.append(gaps_on(leg, u16(at), corridor.grid, lacking))
+    }
+  }
+
+  found
+}
+
+fn gaps_on(leg: Leg, number: u16, grid: Grid, lacking: Lacking) -> List<Gap> {
+  on_leg = Set.of(tiles_toward(leg, leg.to, grid))
+  var found = List<Gap>()
+  for tile in on_leg {
+    reason = lacking.get(tile) else continue
+    found.push(Gap { leg: number, spot: whole_leg, tile, reason })
+  }
+
+  for at, spot in leg.spots {
+    for tile in tiles_toward(leg, spot, grid) {
+      reason = lacking.get(tile) else continue
+      if not on_leg.has(tile) { found.push(Gap { leg: number, spot: u8(at), tile, reason }) }
+    }
+  }
+
+  found.sort_by(gap => (gap.spot, gap.tile.x, gap.tile.y))
+  found
+}
+
+// The tiles for the paths from a leg to one of its spots, or with its own end, for the leg itself.
+fn tiles_toward(leg: Leg, end: Point, grid: Grid) -> List<Tile> {
+  triangle = Triangle { a: leg.from, b: leg.to, c: end }
+  geometry.tiles_near(triangle, grid, corridor.max_tiles) catch _ {
+    panic("the whole corridor is within the limit")
+  }
 }
 
 // Adds how many tiles have each reason, and the first of them, to a verdict's line in the log.
