@@ -1,0 +1,85 @@
+// Works out what loading would do, by rehearsing it on a copy of the drone's inventory.
+//
+// How many spares go depends on the order of the loads. So the steps here have the names and the
+// order of those in loading.stet, and have to change with them.
+import ./coverage { Edition, Editions }
+import ./gaps { Gap, Lacking }
+import ./geometry { Tile }
+import ./inventory { Inventory }
+
+pub data Report { loads: Int, bytes: Int, discards: Int, gaps: List<Gap> }
+
+type Rehearsal {
+  inventory: Inventory,
+  current: Editions,
+  given_up: Set<Tile>,
+  loads: Int = 0,
+  bytes: Int = 0,
+  discards: Int = 0,
+}
+
+// `current` is from a survey of the whole corridor, and `given_up` has the tiles whose current
+// editions have no tries left.
+pub fn report(
+  inventory: Inventory,
+  current: Editions,
+  given_up: Set<Tile>,
+  has_time: Bool,
+) -> Report {
+  var rehearsal = Rehearsal { inventory, current, given_up }
+  while has_time and rehearsal.has_more_to_load() { rehearsal.load_in_order() }
+
+  Report {
+    loads: rehearsal.loads,
+    bytes: rehearsal.bytes,
+    discards: rehearsal.discards,
+    gaps: gaps.locate(inventory.corridor, rehearsal.find_lacking()),
+  }
+}
+
+fn Rehearsal.has_more_to_load(self) -> Bool {
+  @inventory.corridor.tiles.any(
+    tile => @current.get(tile) is some(edition) and @should_load(tile, edition)
+  )
+}
+
+fn Rehearsal.load_in_order(edit self) {
+  tiles = @inventory.corridor.tiles.keys()
+  var may_shrink = tiles.filter(tile => @inventory.needed.has(tile)).reversed()
+  for tile in tiles { @take_turn(tile, edit may_shrink) }
+}
+
+fn Rehearsal.take_turn(edit self, tile: Tile, edit may_shrink: List<Tile>) {
+  edition = @current.get(tile) else return
+  while not @inventory.could_fit(tile, edition.size) and may_shrink.pop() is some(other) {
+    revision = @current.get(other) else continue
+    if revision.size < @inventory.size_of(other) { @load(other, revision) }
+  }
+
+  @load(tile, edition)
+}
+
+fn Rehearsal.should_load(self, tile: Tile, edition: Edition) -> Bool {
+  @inventory.needed.get(tile) != edition
+    and @inventory.could_fit(tile, edition.size)
+    and not @given_up.has(tile)
+}
+
+fn Rehearsal.load(edit self, tile: Tile, edition: Edition) {
+  if not @should_load(tile, edition) { return }
+  @discards += @inventory.make_room(tile, edition.size).size
+  @inventory.record(tile, edition)
+  @loads += 1
+  @bytes += edition.size
+}
+
+fn Rehearsal.find_lacking(self) -> Lacking {
+  var lacking: Lacking = Map()
+  for tile in @inventory.corridor.tiles {
+    if coverage.is_covered(@inventory.needed, @current, tile) { continue }
+    size = @current.get(tile)?.size
+    lacking[tile] = gaps.reason_for(@inventory, tile, size, @given_up.has(tile))
+  }
+
+  lacking
+}
