@@ -81,6 +81,37 @@ then revised, the repeated DONE gets another order. A drone that has no verdict 
 
 A session ends with BYE, after 30 seconds without a request, or 61 minutes after it opened.
 
+## Checking a plan
+A drone, or a route planner, may ask what loading would do. CHECK is answered once the whole plan is
+received, before DONE 0. At other times it's ignored. It gives no order and uses no try. It keeps the
+session alive, and the pad time runs on. A plan that DONE 0 would get refused is refused in the same
+way.
+
+| Kind | From | After the header |
+|-|-|-|
+| 0x06 CHECK | drone | the check's number (u32, from 1), and `first` (u32) |
+| 0x8A REPORT | server | that number (u32), tiles to load (u32), their bytes (u64), tiles to discard (u32), the count of all gaps (u32), `first` (u32), and 95 gaps from index `first`, or as many as are left |
+
+A number above all that the session has answered makes a new report, from a fresh look at the tiles.
+The latest number gets pages of that same report, whatever has changed since. Any other is ignored.
+
+A report says what loading would do from here, if no file changed, every transfer worked, and any pad
+time that's left were enough. Once the pad time is up, nothing would be loaded or discarded. Only
+READY makes a drone ready.
+
+The gaps are the needed tiles of which the drone would then still have no current copy. A *gap* is a
+leg (u16), a spot (u8), a tile and a reason (u8). Gaps, legs and a leg's spots count from 0. For each
+leg that needs such a tile, there's one gap with spot 255 if it's within the margin of the leg itself,
+and otherwise one for each of that leg's spots whose paths need it. Gaps are sorted by leg, spot, x
+and y.
+
+| Reason | The first of these that's true at that end |
+|-|-|
+| 1 | The server has no current copy |
+| 2 | It wouldn't fit, even with every spare tile gone |
+| 3 | This revision has been tried three times |
+| 4 | The pad time is up |
+
 ## Refusals
 In place of any answer but WELCOME, the server may send 0x89 REFUSED, with a code (u8).
 

@@ -39,6 +39,17 @@ pub data Transfer {
 
 pub type Outcome = ready | uncovered(legs: List<Int>) | refused(code: u8)
 
+pub data Report {
+  loads: Int = 0,
+  bytes: Int = 0,
+  discards: Int = 0,
+  gap_count: Int = 0,
+  gaps: List<Gap> = [],  // those of one page, or of several
+}
+
+// A leg, a spot, a tile and a reason.
+pub type Gap = (Int, Int, Xy, Int)
+
 // What to send now, and again whenever nothing has come for a while.
 pub fn Drone.request(self) -> List<u8> {
   match @stage {
@@ -60,6 +71,35 @@ pub fn Drone.request(self) -> List<u8> {
 }
 
 pub fn Drone.bye(self) -> List<u8> { @datagram(0x05, []) }
+
+pub fn Drone.check(self, number: u32, first: u32 = 0) -> List<u8> {
+  @datagram(0x06, concat([number.be_bytes(), first.be_bytes()]))
+}
+
+// Returns none unless the datagram answers that check.
+pub fn Drone.read_report(self, datagram: [u8], number: u32, first: u32 = 0) -> Report? {
+  body = try datagram.slice(20, datagram.size - 4)
+  if datagram != @datagram(0x8a, body) { return none }
+  read_page(body, number, first) catch e { panic("the server sent a bad report: {e}") }
+}
+
+fn read_page(body: [u8], number: u32, first: u32) -> Report? {
+  var input = cursor.new(body)
+  if input.be32() != number { return none }
+  var report = Report {
+    loads: input.be32(),
+    bytes: Int(input.be64()),
+    discards: input.be32(),
+    gap_count: input.be32(),
+  }
+
+  if input.be32() != first { return none }
+  while not input.is_at_end() {
+    report.gaps.push((input.be16(), input.u8(), read_xy(edit input), input.u8()))
+  }
+
+  report
+}
 
 pub fn Drone.datagram(self, kind: u8, body: [u8]) -> List<u8> {
   with_checksum(concat(["FC\x01", [kind], @token, body]))
@@ -98,6 +138,7 @@ fn Drone.act_on(edit self, datagram: [u8]) -> Bool {
       @outcome = :refused(input.u8())
       false
     }
+    0x8a => false  // Whoever sent the check passes its answer to `read_report`.
     else => panic("the server sent an unknown kind")
   }
 }

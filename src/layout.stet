@@ -3,9 +3,10 @@
 import crc
 import ./corridor { Leg }
 import ./coverage { Edition, Editions }
+import ./gaps { Gap }
 import ./geometry { Point, Tile }
 import ./plan { Plan }
-import ./wire { Answer, Request, Token }
+import ./wire { Answer, Page, Request, Token }
 
 pub spec fn unsigned(n: Int, size: Int) -> [u8] { big_endian_bytes(n, size) }
 
@@ -35,6 +36,7 @@ pub spec fn answer_kind(answer: Answer) -> u8 {
     :time_up(_) => 0x86
     :verdict(_, verdict) => if verdict is :ready { 0x87 } else { 0x88 }
     :refused(_) => 0x89
+    :report(_) => 0x8a
   }
 }
 
@@ -51,7 +53,29 @@ pub spec fn answer_body(answer: Answer) -> [u8] {
     :refused(:busy) => [2]
     :refused(:bad_plan) => [3]
     :refused(:too_large) => [4]
+    :report(it) => page(it)
   }
+}
+
+pub spec fn page(it: Page) -> [u8] {
+  unsigned(it.number, 4)
+    + unsigned(it.loads, 4)
+    + unsigned(it.bytes, 8)
+    + unsigned(it.discards, 4)
+    + unsigned(it.gap_count, 4)
+    + unsigned(it.first, 4)
+    + it.gaps.flat_map(gap)
+}
+
+pub spec fn gap(it: Gap) -> [u8] {
+  reason: u8 = match it.reason {
+    :no_copy => 1
+    :no_room => 2
+    :given_up => 3
+    :no_time => 4
+  }
+
+  unsigned(it.leg, 2) + [it.spot] + tile(it.tile) + [reason]
 }
 
 pub spec fn request_kind(request: Request) -> u8 {
@@ -61,6 +85,7 @@ pub spec fn request_kind(request: Request) -> u8 {
     :done(_, _) => 0x03
     :ack(_, _) => 0x04
     :bye => 0x05
+    :check(_) => 0x06
   }
 }
 
@@ -73,6 +98,7 @@ pub spec fn is_request_body(bytes: [u8], request: Request) -> Bool {
     :ack(order, window) =>
       bytes == unsigned(order, 4) + unsigned(window.first, 4) + unsigned(window.received, 4)
     :bye => bytes.is_empty()
+    :check(asked) => bytes == unsigned(asked.number, 4) + unsigned(asked.first, 4)
   }
 }
 

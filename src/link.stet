@@ -4,12 +4,13 @@ import cores
 import net
 import ./corridor { needs }
 import ./coverage { Edition, Editions, Verdict }
+import ./forecast { Report }
 import ./geometry { Grid, Tile }
 import ./library { Snapshot }
 import ./plan { Plan }
 import ./reports { Reported, after_load, used_bytes }
 import ./sessions
-import ./wire { Answer, Refusal, Request, Token }
+import ./wire { Answer, Check, PlanPart, Refusal, Request, Token }
 
 const max_silence = 30s
 const max_lifetime = plan.max_pad_time + 1m
@@ -27,6 +28,9 @@ pub unique type Link {
   pub readonly grid: Grid,  // as its welcome gave it
   pub readonly opened_at: MonotonicTime,
   pub readonly order: u32 = 0,  // the number of the latest order, or 0 before the first
+  plan_size: u32 = 0,  // once it's all been received
+  pub readonly check_number: u32 = 0,  // the highest that's been answered, or 0 before the first
+  report: Report = Report { loads: 0, bytes: 0, discards: 0, gaps: [] },  // for that number
   pub readonly reported: ProofOnly<Reported> = proof_only(reports.nothing_yet()),
 } cleanup sessions.close(token)
 
@@ -88,36 +92,37 @@ fn Link.receive(self) -> Request fails Ended {
   request
 }
 
-// Returns once the drone has sent its whole plan, and is waiting for its first order.
-pub fn Link.receive_plan(edit self) -> Plan fails Ended | Refusal | NoAnswer {
+// Returns once the drone has sent its whole plan, and then a check or else DONE 0.
+pub fn Link.receive_plan(edit self) -> (Plan, Check?) fails Ended | Refusal | NoAnswer {
   claim if succeeds {
-    last Link.receive_parts returned bytes
-      and any plan.parse(input) returned given { input == bytes and identical(result, given) }
+    last Link.receive_parts returned (bytes, _)
+      and any plan.parse(input) returned given { input == bytes and identical(result.0, given) }
   }
 
-  claim if succeeds { identical(@reported, reports.from_plan(result)) }
+  claim if succeeds { identical(@reported, reports.from_plan(result.0)) }
 
-  bytes = @receive_parts()
+  (bytes, check) = @receive_parts()
+  @plan_size = u32(bytes.size)
   given = cores.compute(() => plan.parse(bytes)) else fail NoAnswer {}
   @reported = proof_only(reports.from_plan(given))
-  given
+  (given, check)
 }
 
-fn Link.receive_parts(self) -> List<u8> fails Ended | Refusal {
+fn Link.receive_parts(self) -> (List<u8>, Check?) fails Ended | Refusal {
   claim if succeeds {
-    Link.receive returned :plan_part(_) and last Link.receive returned :done(0, _)
+    Link.receive returned :plan_part(_) and has_just_asked(result.1)
   }
 
   // Every byte came in a part, and is where that part said. Every part agrees that none is missing.
   claim if succeeds {
-    every at, byte in result {
+    every at, byte in result.0 {
       any Link.receive returned :plan_part(part) { part.bytes.get(at - part.offset) == byte }
     }
   }
 
   claim if succeeds {
     every Link.receive returned request {
-      if request is :plan_part(part) { part.total == result.size }
+      if request is :plan_part(part) { part.total == result.0.size }
     }
   }
 
@@ -129,16 +134,56 @@ fn Link.receive_parts(self) -> List<u8> fails Ended | Refusal {
 
     match @receive() {
       :plan_part(part) => {
-        if part.total > max_plan_size { fail Refusal.too_large }
-        if total is some(size) and size != part.total { fail Refusal.bad_plan }
+        require_size(part, total)
         total = part.total
         if part.offset == bytes.size { bytes.extend(part.bytes) }
         @send(:plan_received(u32(bytes.size)))
       }
-      :done(0, _) => if total == u32(bytes.size) { return bytes }
+      :done(0, _) => if total == u32(bytes.size) { return (bytes, none) }
+      :check(check) => if total == u32(bytes.size) { return (bytes, check) }
       else => {}
     }
   }
+}
+
+// Whether the latest request was this check, or DONE 0 if there's none.
+spec fn has_just_asked(check: Check?) -> Bool {
+  last Link.receive returned request
+    and if check is some(it) { request == :check(it) } else { request is :done(0, _) }
+}
+
+// `total` is the plan's size, if an earlier part has given it.
+fn require_size(part: PlanPart, total: u32?) fails Refusal {
+  if part.total > max_plan_size { fail :too_large }
+  if total is some(size) and size != part.total { fail :bad_plan }
+}
+
+// Returns the next check, or none at DONE 0. Until then, a part of the plan gets the answer that it
+// would have had before any check.
+pub fn Link.wait_for_start(self) -> Check? fails Ended | Refusal {
+  claim if succeeds { has_just_asked(result) }
+
+  loop {
+    match @receive() {
+      :plan_part(part) => {
+        require_size(part, @plan_size)
+        @send(:plan_received(@plan_size))
+      }
+      :done(0, _) => return none
+      :check(check) => return check
+      else => {}
+    }
+  }
+}
+
+pub fn Link.keep_report(edit self, number: u32, take report: Report) {
+  @check_number = number
+  @report = report
+}
+
+// A check with an earlier number gets no answer, since its report has gone.
+pub fn Link.send_page(self, check: Check) {
+  if check.number == @check_number { @send(:report(check.page_of(@report))) }
 }
 
 // Returns once the drone has discarded them all.

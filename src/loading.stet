@@ -3,12 +3,13 @@ import cores
 import io
 import ./corridor { Corridor }
 import ./coverage { Edition, Editions, is_exact }
+import ./forecast { Report }
 import ./gaps { Lacking, Reason }
 import ./geometry { Tile }
 import ./inventory { Inventory }
 import ./library { Library }
 import ./link { Ended, Link }
-import ./wire { Refusal }
+import ./wire { Check, Refusal }
 
 // A tile that keeps failing is given up on, so that the drone hears of it before its time is up.
 const max_attempts = 3
@@ -35,7 +36,10 @@ spec fn Loading.follows(self, link: Link) -> Bool {
 
 pub fn run(take link: Link, library: Library) {
   {
-    var loading = accept_plan(edit link) catch Refusal(reason) { return link.refuse(reason) }
+    var loading = accept_plan(edit link, library) catch Refusal(reason) {
+      return link.refuse(reason)
+    }
+
     loading.serve(edit link, library)
   } catch e {
     match e {
@@ -44,18 +48,41 @@ pub fn run(take link: Link, library: Library) {
   }
 }
 
-fn accept_plan(edit link: Link) -> Loading {
+// Answers checks until the drone asks for its first order.
+fn accept_plan(edit link: Link, library: Library) -> Loading {
   claim if succeeds { result.follows(link) }
 
-  given = link.receive_plan()
+  (given, first_check) = link.receive_plan()
   (grid, opened_at) = (link.grid, link.opened_at)
-  cores.compute(() => {
+  loading = cores.compute(() => {
     corridor = Corridor.of(given.route, grid) catch _ { fail Refusal.too_large }
     Loading {
       inventory: Inventory(corridor, given.capacity, given.held),
       deadline: opened_at + given.pad_time,
     }
   }) else fail NoAnswer {}
+
+  var next = first_check
+  while next is some(check) {
+    loading.answer(edit link, library, check)
+    next = link.wait_for_start()
+  }
+
+  loading
+}
+
+fn Loading.answer(self, edit link: Link, library: Library, check: Check) fails NoAnswer {
+  if check.number > link.check_number { link.keep_report(check.number, @make_report(library)) }
+  link.send_page(check)
+}
+
+// Unlike a verdict, it needs every tile's file even once the time is up, to give the reasons.
+fn Loading.make_report(self, library: Library) -> Report fails NoAnswer {
+  current = library.survey(@inventory.corridor.tiles)
+  given_up = Set.of(current.keys().filter(tile => @has_given_up(tile, current[tile])))
+  has_time = @has_time()
+  cores.compute(() => forecast.report(@inventory, current, given_up, has_time))
+    else fail NoAnswer {}
 }
 
 fn Loading.serve(edit self, edit link: Link, library: Library) fails Ended | NoAnswer {

@@ -2,6 +2,8 @@
 import crc
 import cursor { Cursor }
 import ./coverage { Edition, Verdict }
+import ./forecast { Report }
+import ./gaps { Gap }
 import ./geometry { Grid, Tile }
 import ./layout
 
@@ -11,6 +13,7 @@ pub const max_discards = 128  // in one order
 const magic = "FC\x01"  // The last byte is the protocol's version.
 const token_size = 16
 const fragment_size = 1024
+const gaps_per_page = 95
 
 // Names a session. In a hello and its welcome, it's a number that the drone chose.
 pub type Token = [u8; token_size]
@@ -22,6 +25,7 @@ pub type Request =
   | done(order: u32, stored: Edition?)
   | ack(order: u32, Window)
   | bye
+  | check(Check)
 
 pub data PlanPart { total: u32, offset: u32, bytes: List<u8> }
   where Int(offset) + bytes.size <= total
@@ -43,6 +47,32 @@ pub fn Window.missing(self, tile: [u8]) -> List<(u32, [u8])> {
   fragments
 }
 
+// Asks for the report with this number, and its gaps from index `first`.
+pub data Check { number: u32, first: u32 } where number >= 1
+
+// As much of a report as fits in a datagram.
+pub data Page {
+  number: u32,
+  loads: u32,
+  bytes: u64,
+  discards: u32,
+  gap_count: u32,
+  first: u32,
+  gaps: List<Gap>,
+}
+
+pub fn Check.page_of(self, report: Report) -> Page {
+  Page {
+    number: @number,
+    loads: u32(report.loads),
+    bytes: u64(report.bytes),
+    discards: u32(report.discards),
+    gap_count: u32(report.gaps.size),
+    first: @first,
+    gaps: report.gaps[min(Int(@first), report.gaps.size)..].first_items(gaps_per_page),
+  }
+}
+
 // What the server sends.
 pub type Answer =
   | welcome(Token, Grid)
@@ -53,6 +83,7 @@ pub type Answer =
   | time_up(order: u32)
   | verdict(order: u32, Verdict)
   | refused(Refusal)
+  | report(Page)
 
 pub table Refusal | code: u8 {
   unknown_session | 1
@@ -128,6 +159,11 @@ fn read_request(edit input: Cursor, kind: u8) -> Request {
       received: read_u32(edit input),
     })
     0x05 => :bye
+    0x06 => {
+      number = read_u32(edit input)
+      if number == 0 { fail Malformed {} }
+      :check(Check { number, first: read_u32(edit input) })
+    }
     else => fail Malformed {}
   }
 }
@@ -227,7 +263,29 @@ fn put_body(edit out: List<u8>, answer: Answer) {
       }
     }
     :refused(reason) => out.push(reason.code)
+    :report(page) => put_page(edit out, page)
   }
+}
+
+fn put_page(edit out: List<u8>, page: Page) {
+  claim out == old out + layout.page(page)
+
+  out.put_be32(page.number)
+  out.put_be32(page.loads)
+  out.put_be64(page.bytes)
+  out.put_be32(page.discards)
+  out.put_be32(page.gap_count)
+  out.put_be32(page.first)
+  for gap in page.gaps { put_gap(edit out, gap) }
+}
+
+fn put_gap(edit out: List<u8>, gap: Gap) {
+  claim out == old out + layout.gap(gap)
+
+  out.put_be16(gap.leg)
+  out.push(gap.spot)
+  put_tile(edit out, gap.tile)
+  out.push(gap.reason.code)
 }
 
 fn put_tile(edit out: List<u8>, tile: Tile) {
@@ -248,6 +306,7 @@ fn Answer.kind(self) -> u8 {
     :verdict(_, :ready) => 0x87
     :verdict(_, :uncovered(_)) => 0x88
     :refused(_) => 0x89
+    :report(_) => 0x8a
   }
 }
 

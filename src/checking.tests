@@ -1,0 +1,201 @@
+// What a check is told, and when, through the real main.
+import server/scenarios { checkpoint, remove_file, wait, write_file }
+import ./drone { Drone, Gap, Leg, Report, Xy }
+import ./scene { ask, drone_through, finish, publish, run_until, terrain, with_tiles }
+
+with scenarios
+
+// The tiles that `pilot` needs.
+const five: List<Xy> = [(0, 0), (1, 0), (2, 0), (1, 1), (2, 1)]
+
+fn pilot() -> Drone {
+  Drone {
+    pad_seconds: 300,
+    capacity: 5000,
+    start: (50, 50),
+    legs: [
+      Leg { to: (150, 50), spots: [(150, 50)] },
+      Leg { to: (250, 50), spots: [(250, 50), (250, 150)] },
+    ],
+  }
+}
+
+fn path(tile: Xy) -> Text { "tiles/{tile.0}_{tile.1}.tile" }
+
+fn contents(size: Int, name: Str = "hill") -> List<u8> { terrain(size, name).into_bytes() }
+
+fn with_five_tiles(scene: fn()) {
+  with_tiles([], () => {
+    for tile in five { write_file(path(tile), contents(1000)) }
+    scene()
+  })
+}
+
+fn send_plan(edit drone: Drone, name: Str = "drone") {
+  run_until(edit drone, name, it => it.stage is :waiting(_))
+}
+
+// Waits long enough for a survey, since each simulated read takes 2 ms.
+fn answer_to(name: Str, datagram: [u8]) -> List<u8> {
+  var answer = ask(name, datagram)
+  for _ in 0..4 {
+    if answer.is_empty() { answer = ask(name, []) }
+  }
+
+  answer
+}
+
+fn page(drone: Drone, number: u32, first: u32 = 0, name: Str = "drone") -> Report {
+  drone.read_report(answer_to(name, drone.check(number, first)), number, first)
+    else panic("check {number} got no report")
+}
+
+fn is_ignored(drone: Drone, number: u32) -> Bool {
+  answer_to("drone", drone.check(number)).is_empty()
+}
+
+fn only_gap(gap: Gap) -> Report { Report { gap_count: 1, gaps: [gap] } }
+
+test "missing tiles are reported before anything is discarded" {
+  with_five_tiles(() => {
+    for tile in [(1, 0), (2, 1)] { remove_file(path(tile)) }
+    var drone = pilot()
+    for x in 0..5 { drone.tiles[(x, 9)] = contents(1000) }
+    send_plan(edit drone)
+
+    since = checkpoint()
+    gaps: List<Gap> = [(0, 255, (1, 0), 1), (1, 1, (2, 1), 1), (1, 255, (1, 0), 1)]
+    expect page(drone, 1) == Report { loads: 3, bytes: 3000, discards: 3, gap_count: 3, gaps }
+    expect ask("drone", []).is_empty() and not since.was_logged("uncovered")
+
+    if each(true, false) {
+      expect ask("drone", drone.bye()).is_empty() and finish(edit drone) == :refused(1)
+      expect drone.order == 0
+    } else {
+      expect finish(edit drone) == :uncovered([0, 1])
+      expect drone.loads.size == 3 and drone.discards.size == 3
+      expect since.was_logged("no current copy: 2 tiles")
+    }
+  })
+}
+
+test "a report counts on the room that an outdated copy will free" {
+  with_five_tiles(() => {
+    var drone = pilot()
+    drone.tiles[(2, 1)] = contents(4500, "old")
+    send_plan(edit drone)
+    expect page(drone, 1) == Report { loads: 5, bytes: 5000 }
+    expect finish(edit drone) == :ready
+  })
+}
+
+test "once the pad time is up, a report still looks at the tiles that the drone lacks" {
+  with_five_tiles(() => {
+    var drone = Drone { ..pilot(), pad_seconds: 1 }
+    for tile in five.filter(tile => tile != (1, 1)) { drone.tiles[tile] = contents(1000) }
+    send_plan(edit drone)
+    wait(2s)
+    expect page(drone, 1) == only_gap((1, 1, (1, 1), 4))
+    remove_file(path((1, 1)))
+    expect page(drone, 2) == only_gap((1, 1, (1, 1), 1))
+  })
+}
+
+test "every page with one number is of one report, whatever has changed" {
+  with_tiles([], () => {
+    var drone = Drone { ..drone_through([0, 199]), capacity: 5000 }
+    send_plan(edit drone)
+    gaps: List<Gap> = List.filled_by(200, x => (0, 255, (x, 0), 1))
+    expect page(drone, 1) == Report { gap_count: 200, gaps: gaps[..95] }
+
+    for x in 0..200 { publish(x, terrain(10)) }
+    expect page(drone, 1, first: 95) == Report { gap_count: 200, gaps: gaps[95..190] }
+    expect page(drone, 1, first: 190) == Report { gap_count: 200, gaps: gaps[190..] }
+    for first in [200, 201, 0xffff_ffff] {
+      expect page(drone, 1, u32(first)) == Report { gap_count: 200 }
+    }
+
+    expect page(drone, 2) == Report { loads: 200, bytes: 2000 }
+    expect is_ignored(drone, 1)
+  })
+}
+
+test "numbers start at 1, and may skip but not go back" {
+  with_five_tiles(() => {
+    var drone = pilot()
+    send_plan(edit drone)
+    expect is_ignored(drone, 0)
+    expect page(drone, 7).loads == 5 and is_ignored(drone, 6)
+    expect page(drone, 0xffff_ffff).loads == 5 and is_ignored(drone, 7) and is_ignored(drone, 0)
+  })
+}
+
+test "a check is ignored halfway through the plan, and during an order" {
+  with_five_tiles(() => {
+    var drone = pilot()
+    for x in 0..50 { drone.tiles[(x, 9)] = contents(100) }
+    run_until(edit drone, it => it.stage is :sending_plan(_, sent) and sent > 0)
+    expect is_ignored(drone, 1)
+    run_until(edit drone, it => it.discards.size > 0)
+    expect is_ignored(drone, 1)
+    run_until(edit drone, it => it.loads.size > 0)
+    expect is_ignored(drone, 1)
+    expect finish(edit drone) == :ready
+  })
+}
+
+test "a check gets the refusal that DONE 0 would" {
+  with_five_tiles(() => {
+    var (drone, code) =
+      each((Drone { ..pilot(), pad_seconds: 0 }, u8(3)), (drone_through([0, 100_000]), u8(4)))
+    send_plan(edit drone)
+    for number in [1, 1, 2] {
+      expect ask("drone", drone.check(u32(number))) == drone.datagram(0x89, [code])
+    }
+
+    expect finish(edit drone) == :refused(code)
+  })
+}
+
+test "after a check, a part of the plan gets the answer that it would have had" {
+  with_five_tiles(() => {
+    var drone = pilot()
+    run_until(edit drone, it => it.stage is :sending_plan(_, _))
+    part = drone.request()
+    send_plan(edit drone)
+    if each(true, false) { _ = page(drone, 1) }
+    expect ask("drone", part) == drone.datagram(0x82, u32(drone.plan().size).be_bytes())
+
+    (total, code) = each((u32(1), u8(3)), (u32(0xffff_ffff), u8(4)))
+    other_size = drone.datagram(0x02, concat([total.be_bytes(), u32(0).be_bytes()]))
+    expect ask("drone", other_size) == drone.datagram(0x89, [code])
+  })
+}
+
+test "checks keep a session alive, even ignored ones, and the pad time runs on" {
+  with_five_tiles(() => {
+    var drone = Drone { ..pilot(), pad_seconds: 70 }
+    send_plan(edit drone)
+    wait(25s)
+    expect page(drone, 2).loads == 5
+    wait(25s)
+    expect is_ignored(drone, 1)
+    wait(25s)
+    expect page(drone, 2).loads == 5 and page(drone, 3).loads == 0
+    expect finish(edit drone) == :uncovered([0, 1]) and drone.order == 0
+  })
+}
+
+test "a stranger's check, or a damaged one, doesn't replace the report" {
+  with_five_tiles(() => {
+    var drone = pilot()
+    send_plan(edit drone)
+    _ = page(drone, 1)
+    expect ask("stranger", drone.check(2)) == drone.datagram(0x89, [1])
+    for size in [4, 7, 9] {
+      expect ask("drone", drone.datagram(0x06, List.filled(size, u8(1)))).is_empty()
+    }
+
+    expect page(drone, 1).loads == 5
+  })
+}
