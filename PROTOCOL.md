@@ -83,9 +83,9 @@ A session ends with BYE, after 30 seconds without a request, or 61 minutes after
 
 ## Checking a plan
 A drone, or a route planner, may ask what loading would do. CHECK is answered once the whole plan is
-received, before DONE 0. At other times it's ignored. It gives no order and uses no try. It keeps the
-session alive, and the pad time runs on. A plan that DONE 0 would get refused is refused in the same
-way.
+received, before DONE 0, and again after any verdict, until another order is given. At other times
+it's ignored. It gives no order and uses no try. It keeps the session alive, and the pad time runs on.
+A plan that DONE 0 would get refused is refused in the same way.
 
 | Kind | From | After the header |
 |-|-|-|
@@ -96,8 +96,9 @@ A number above all that the session has answered makes a new report, from a fres
 The latest number gets pages of that same report, whatever has changed since. Any other is ignored.
 
 A report says what loading would do from here, if no file changed, every transfer worked, and any pad
-time that's left were enough. Once the pad time is up, nothing would be loaded or discarded. Only
-READY makes a drone ready.
+time that's left were enough. Once the pad time is up, nothing would be loaded or discarded. A tile
+that's revised after a verdict, and could be loaded, is counted to load, and a repeated DONE loads it.
+Only READY makes a drone ready.
 
 The gaps are the needed tiles of which the drone would then still have no current copy. A *gap* is a
 leg (u16), a spot (u8), a tile and a reason (u8). Gaps, legs and a leg's spots count from 0. For each

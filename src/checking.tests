@@ -1,4 +1,5 @@
 // What a check is told, and when, through the real main.
+import tasks
 import server/scenarios { checkpoint, remove_file, wait, write_file }
 import ./drone { Drone, Gap, Leg, Report, Xy }
 import ./scene { ask, drone_through, finish, publish, run_until, terrain, with_tiles }
@@ -197,5 +198,77 @@ test "a stranger's check, or a damaged one, doesn't replace the report" {
     }
 
     expect page(drone, 1).loads == 5
+  })
+}
+
+// ## After a verdict
+
+test "a tile that's revised after READY is counted to load, and a repeated DONE loads it" {
+  with_five_tiles(() => {
+    var drone = pilot()
+    send_plan(edit drone)
+    expect page(drone, 1) == Report { loads: 5, bytes: 5000 }
+    expect drone.hear(ask("drone", drone.request())) and drone.order == 1
+    expect finish(edit drone) == :ready and drone.order == 5 and drone.loads.size == 5
+    expect page(drone, 1) == Report { loads: 5, bytes: 5000 }
+
+    since = checkpoint()
+    expect page(drone, 2) == Report {}
+    write_file(path((2, 0)), contents(700))
+    expect page(drone, 2) == Report {}
+    expect page(drone, 3) == Report { loads: 1, bytes: 700 }
+    expect since.log_lines().is_empty()
+
+    drone.outcome = none
+    expect drone.hear(ask("drone", drone.request())) and drone.loads[5..] == [(2, 0)]
+    expect is_ignored(drone, 3) and is_ignored(drone, 4)
+    expect finish(edit drone) == :ready and page(drone, 3) == Report { loads: 1, bytes: 700 }
+  })
+}
+
+test "a tile that won't fit is the same gap before and after loading" {
+  with_five_tiles(() => {
+    write_file(path((2, 1)), contents(3000))
+    var drone = Drone { ..pilot(), capacity: 4000 }
+    send_plan(edit drone)
+    no_room = only_gap((1, 1, (2, 1), 2))
+    expect page(drone, 1) == Report { ..no_room, loads: 4, bytes: 4000 }
+    expect finish(edit drone) == :uncovered([1])
+    expect page(drone, 2) == no_room
+  })
+}
+
+test "a tile that's been tried three times is a gap until it's revised" {
+  with_five_tiles(() => {
+    var drone = pilot()
+    run_until(edit drone, it => it.loads.last() == (2, 0))
+    drone.bad_writes = 3
+    expect finish(edit drone) == :uncovered([1])
+    expect page(drone, 1) == only_gap((1, 255, (2, 0), 3))
+    write_file(path((2, 0)), contents(1000, "lake"))
+    expect page(drone, 2) == Report { loads: 1, bytes: 1000 }
+  })
+}
+
+test "checks use none of a tile's three tries" {
+  with_five_tiles(() => {
+    var drone = Drone { ..pilot(), bad_writes: 2 }
+    send_plan(edit drone)
+    for number in 1..=4 { expect page(drone, u32(number)).loads == 5 }
+    expect finish(edit drone) == :ready and drone.loads.size == 7
+  })
+}
+
+test "sessions that check at once each have their own numbers and reports" {
+  with_five_tiles(() => {
+    _ = simulate(only: [], () => tasks.map_index(3, i => {
+      name = "drone-{i}"
+      var drone = Drone { ..pilot(), capacity: 5000 - i * 1000 }
+      send_plan(edit drone, name)
+      report = page(drone, u32(9 - i), name: name)
+      expect report.loads == 5 - i and report.gap_count == i
+      _ = finish(edit drone, name)
+      expect drone.loads.size == 5 - i and page(drone, u32(9 - i), name: name) == report
+    }))
   })
 }

@@ -284,10 +284,14 @@ fn Link.reply_to(self, latest: Answer) -> Request fails Ended {
 
 pub fn Link.announce(self, verdict: Verdict) { @send(:verdict(@order, verdict)) }
 
-// Returns when the drone asks for its next order again, since the last answer didn't reach it.
-pub fn Link.wait_for_repeat(self) fails Ended {
+// After a verdict, returns the next check, or none when the drone asks for its next order again.
+pub fn Link.wait_for_repeat(self) -> Check? fails Ended {
   loop {
-    if @receive() is :done(order, _) and order == @order { return }
+    match @receive() {
+      :done(order, _) if order == @order => return none
+      :check(check) => return check
+      else => {}
+    }
   }
 }
 

@@ -90,7 +90,8 @@ fn Loading.serve(edit self, edit link: Link, library: Library) fails Ended | NoA
 
   loop {
     @load_in_order(edit link, library)
-    if @conclude(link, library) { link.wait_for_repeat() }
+    if not @conclude(link, library) { continue }
+    while link.wait_for_repeat() is some(check) { @answer(edit link, library, check) }
   }
 }
 
