@@ -59,6 +59,7 @@ None.
 ### Checks
 - A check is answered between the whole plan and DONE 0, and between a verdict and the next order.
   A plan that DONE 0 would get refused is refused at a check, and from then on.
+- A check that has no session, as before the first part of the plan, gets REFUSED 1, as DONE does.
 - Any check keeps its session alive, and the pad time runs on. The number 0 isn't a check.
 - A higher number than any that was answered gets a new report, from a fresh look at every tile of
   the corridor. The latest number gets the same report, even after loading, and others get nothing.

@@ -1,7 +1,7 @@
 // What a check is told, and when, through the real main.
 import tasks
 import server/scenarios { checkpoint, remove_file, wait, write_file }
-import ./drone { Drone, Gap, Leg, Report, Xy }
+import ./drone { Drone, Gap, Leg, Outcome, Report, Xy }
 import ./scene { ask, drone_through, finish, publish, run_until, terrain, with_tiles }
 
 with scenarios
@@ -270,5 +270,138 @@ test "sessions that check at once each have their own numbers and reports" {
       _ = finish(edit drone, name)
       expect drone.loads.size == 5 - i and page(drone, u32(9 - i), name: name) == report
     }))
+  })
+}
+
+// ## A report is true
+
+type Small = Int where 1 <= it <= 5
+type Free = Int where 0 <= it <= 12
+type Spares = List<Small> where it.size <= 8
+type Held = absent | current | outdated(Small)
+type Change = kept | removed | revised(Small)
+
+// `changes` are to its file, and each comes after a verdict. If it `is_failing`, it never arrives
+// before the first verdict.
+data Story { size: Small?, held: Held, is_failing: Bool, changes: [Change; 2] }
+
+// Loads to the next verdict. Each order takes the drone `pace`, and it gives up on the tiles in
+// `failing`.
+fn load(edit drone: Drone, name: Str, pace: Duration, failing: [Xy] = []) -> Outcome {
+  drone.outcome = none
+  while drone.outcome is none {
+    order = drone.order
+    run_until(edit drone, name, it => it.order > order or it.outcome is not none)
+    if drone.stage is :receiving(transfer) and failing.has(transfer.tile) { _ = drone.end_load() }
+    if drone.outcome is none { wait(pace) }
+  }
+
+  drone.outcome else never
+}
+
+// Checks, loads, and compares the two. `files` is what the server has.
+fn expect_true_report(edit drone: Drone, number: u32, pace: Duration, files: Map<Xy, List<u8>>) {
+  report = page(drone, number)
+  (loads, discards) = (drone.loads.size, drone.discards.size)
+  outcome = load(edit drone, "drone", pace)
+  expect report.loads == drone.loads.size - loads
+  expect report.bytes == drone.loads[loads..].sum(tile => files[tile].size)
+  expect report.discards == drone.discards.size - discards
+
+  legs = Set.of(report.gaps.map(gap => gap.0)).keys()
+  expect outcome == if legs.is_empty() { :ready } else { :uncovered(legs) }
+  expect Set.of(report.gaps.map(gap => gap.2))
+    == Set.of(five.filter(tile => not files.has(tile) or drone.tiles.get(tile) != files[tile]))
+
+  kept = five.sum(tile => drone.tiles.get(tile)?.size else 0)
+  for (_, _, tile, reason) in report.gaps {
+    expect reason == match files.get(tile) {
+      none => 1
+      some(file) if kept - (drone.tiles.get(tile)?.size else 0) + file.size > drone.capacity => 2
+      some(_) => 3
+    }
+  }
+}
+
+fn change(edit files: Map<Xy, List<u8>>, tile: Xy, how: Change, letter: u8) {
+  match how {
+    :kept => {}
+    :removed => if files.swap_remove(tile) is not none { remove_file(path(tile)) }
+    :revised(size) => {
+      files[tile] = List.filled(size, letter)
+      write_file(path(tile), files[tile])
+    }
+  }
+}
+
+// Publishes the first files, and returns them with a drone that has the first copies.
+fn begin(stories: [Story; 5], spares: Spares, free: Free) -> (Drone, Map<Xy, List<u8>>) {
+  var drone = Drone { ..pilot(), pad_seconds: 3600 }, files = Map<Xy, List<u8>>()
+  for x, size in spares { drone.tiles[(x, 9)] = List.filled(size, u8('s')) }
+  for at, tile in five {
+    if stories[at].size is some(size) { change(edit files, tile, :revised(size), 'a') }
+    match stories[at].held {
+      :absent => {}
+      :current => drone.tiles[tile] = copy files.get(tile) else ['w']
+      :outdated(size) => drone.tiles[tile] = List.filled(size, u8('o'))
+    }
+  }
+
+  drone.capacity = drone.used_bytes() + free
+  (drone, files)
+}
+
+fn failing_tiles(stories: [Story; 5]) -> List<Xy> {
+  five.filter(tile => stories[five.find(tile) else never].is_failing)
+}
+
+test "loading does just what the report said, at any pace and after any verdict" (
+  stories: [Story; 5],
+  spares: Spares,
+  free: Free,
+  has_failures: Bool,
+  is_slow: Bool,
+) {
+  pace = if is_slow { 11s } else { 0s }
+  with_tiles([], () => {
+    var (drone, files) = begin(stories, spares, free)
+    send_plan(edit drone)
+    if has_failures {
+      _ = load(edit drone, "drone", pace, failing_tiles(stories))
+    } else {
+      expect_true_report(edit drone, 1, pace, files)
+    }
+
+    for round in 0..2 {
+      for at, tile in five {
+        change(edit files, tile, stories[at].changes[round], u8(round))
+      }
+
+      expect_true_report(edit drone, u32(round + 2), pace, files)
+    }
+  })
+}
+
+test "a drone that checks gets the same orders and verdicts as one that doesn't" (
+  stories: [Story; 5],
+  spares: Spares,
+  free: Free,
+) {
+  with_tiles([], () => {
+    var (drone, files) = begin(stories, spares, free)
+    var twin = copy drone
+    send_plan(edit drone)
+    for round in 0..=2 {
+      _ = page(drone, u32(round + 1))
+      if round > 0 {
+        for at, tile in five {
+          change(edit files, tile, stories[at].changes[round - 1], u8(round))
+        }
+      }
+
+      failing: List<Xy> = if round == 0 { failing_tiles(stories) } else { [] }
+      expect load(edit drone, "drone", 0s, failing) == load(edit twin, "twin", 0s, failing)
+      expect drone == Drone { ..twin, token: drone.token }
+    }
   })
 }

@@ -32,6 +32,7 @@ const legs: List<List<Int>> = [[0, 1], [1, 2, 3]]
 
 type Column = Int where 0 <= it <= 5
 type Length = Int where 1 <= it <= 2100
+type CheckNumber = u32 where 1 <= it <= 3
 type Capacity = Int where 0 <= it <= 5000
 
 // An `age` picks one of the earlier datagrams, counting back from the latest.
@@ -44,6 +45,7 @@ type Mishap =
   | revision(Column, Length)
   | bad_write
   | pause
+  | check(number: CheckNumber)
 
 // Each mishap comes after this many exchanges that go well.
 type Calm = Int where 0 <= it <= 3
@@ -53,8 +55,9 @@ type Pad {
   drone: Drone,
   current: List<Text>,
   requests: List<List<u8>> = [],  // all that the drone has sent
-  answers: List<List<u8>> = [],   // all that the server has sent it
-  bad_writes_left: Int = 2,       // A third could rightly make the server give up on a tile.
+  answers: List<List<u8>> = [],  // all that the server has sent it
+  bad_writes_left: Int = 2,  // A third could rightly make the server give up on a tile.
+  pages: Map<u32, drone.Report> = Map(),  // the first page that was sent for each check
 }
 
 fn earlier(datagrams: [List<u8>], age: u8) -> List<u8> {
@@ -74,10 +77,19 @@ fn Pad.check(self, answer: [u8]) {
   }
 }
 
+// A number is only answered while it's the highest, and always in the same way.
+fn Pad.check_page(edit self, answer: [u8]) {
+  number = answer.be32(20) else return
+  page = @drone.read_report(answer, number) else return
+  expect @pages.all((answered, _) => answered <= number)
+  expect @pages.get_or_insert(number, page) == page
+}
+
 fn Pad.send(edit self, request: [u8], is_heard: Bool = true) {
   var answer = ask("drone", request)
   while not answer.is_empty() and @drone.outcome is none {
     @check(answer)
+    @check_page(answer)
     if is_heard { _ = hear(edit @drone, answer) }
     @answers.push(answer)
     answer = ask("drone", [])
@@ -88,6 +100,10 @@ fn Pad.exchange(edit self, is_heard: Bool = true) {
   request = @drone.request()
   @send(request, is_heard)
   @requests.push(request)
+}
+
+fn Pad.finish_plan(edit self) {
+  while @drone.stage is not :waiting(_) { @exchange() }
 }
 
 fn Pad.suffer(edit self, mishap: Mishap) {
@@ -110,6 +126,11 @@ fn Pad.suffer(edit self, mishap: Mishap) {
     :bad_write => if @bad_writes_left > 0 {
       @bad_writes_left -= 1
       @drone.bad_writes += 1
+    }
+    :check(number) => {
+      if @drone.stage is :greeting | :sending_plan(_, _) { @finish_plan() }
+      @requests.push(@drone.check(number))
+      @send(@drone.check(number))
     }
     :pause => {
       @exchange()

@@ -76,6 +76,7 @@ test "only a plan opens a session" {
     var drone = loaded_drone()
     run_until(edit drone, it => it.stage is not :greeting)
     expect ask("drone", drone.datagram(0x03, [0, 0, 0, 0])) == refusal(drone, 1)
+    expect ask("drone", drone.check(1)) == refusal(drone, 1)
     expect ask("drone", drone.bye()).is_empty()
     expect finish(edit drone) == :ready
   })
