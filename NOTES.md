@@ -1,7 +1,11 @@
 # Notes
 
 ## Open questions about the spec
-None.
+- **May a true report cost a drone that never checks one small change?** The two clash in one case:
+  a revision was given up on, loading goes on after a verdict for over 10 seconds, and that tile
+  stops fitting. The check for revisions then replaced larger outdated copies early, so the number of
+  discards depended on the drone's pace. Here the report stays true. Such a drone gets the same tiles
+  and verdict as before, in a quick drone's order, and so may discard as many spares as that one.
 
 ## Rules that must always hold
 1. No tile that the corridor touches is overlooked, even if it only touches at a corner.
@@ -43,7 +47,8 @@ None.
 - A tile that still can't fit is skipped, nothing is discarded for it, and later tiles are loaded.
 - A transfer that fails is tried again at once.
 - While later legs load, earlier tiles are checked for revisions every 10 seconds. If that check and
-  its loads are slow, the next waits four times as long as they took.
+  its loads are slow, the next waits four times as long as they took. It makes no room for a revision
+  that was given up on before the server last began again from the first leg, as after a verdict.
 - Spare tiles are discarded only when room is needed, in the order that the drone listed them.
 - An outdated copy of a needed tile is never discarded. It stays until its replacement has arrived.
 - One revision of a tile is tried three times in a session, and then its legs are uncovered. A new
@@ -72,6 +77,8 @@ None.
   fit with every spare gone, its revision has been tried three times, or the pad time is up.
 - A tile that's revised after a verdict, and could be loaded, counts as a load and not as a gap. A
   report never makes a drone ready.
+- If a drone has said that it holds more than its capacity, its report goes by a load that's over
+  within 10 seconds. A slower one may use its room differently.
 
 ### The log and the exit code
 - The line for an uncovered verdict gives, for each reason that applies, how many distinct tiles

@@ -2,7 +2,7 @@
 import tasks
 import server/scenarios { checkpoint, remove_file, wait, write_file }
 import ./drone { Drone, Gap, Leg, Outcome, Report, Xy }
-import ./scene { ask, drone_through, finish, publish, run_until, terrain, with_tiles }
+import ./scene { ask, columns, drone_through, finish, publish, run_until, terrain, with_tiles }
 
 with scenarios
 
@@ -403,5 +403,36 @@ test "a drone that checks gets the same orders and verdicts as one that doesn't"
       expect load(edit drone, "drone", 0s, failing) == load(edit twin, "twin", 0s, failing)
       expect drone == Drone { ..twin, token: drone.token }
     }
+  })
+}
+
+// Once tile 1 is loaded, tile 0 no longer fits. If looking back at it replaced tile 3 early, a slow
+// drone would discard less than a quick one, and no report could be true of both.
+test "a look back at a tile that's been given up on doesn't change how many spares go" {
+  pace = each(0s, 11s)
+  with_tiles(["aaaa", "", "", "ddd"], () => {
+    held = [(3, "ddd"), (8, "s"), (9, "s")]
+    var drone = Drone { ..drone_through([0, 3], holding: held), capacity: 9 }
+    expect load(edit drone, "drone", 0s, failing: [(0, 0)]) == :uncovered([0])
+
+    for (x, text) in [(1, "bbb"), (2, "ccc"), (3, "d")] { publish(x, text) }
+    expect page(drone, 1)
+      == Report { ..only_gap((0, 255, (0, 0), 2)), loads: 3, bytes: 7, discards: 2 }
+    expect load(edit drone, "drone", pace) == :uncovered([0])
+    expect drone.loads.size == 6 and drone.discards.size == 2
+  })
+}
+
+test "a look back still finds a new revision of a tile that's been given up on" {
+  with_tiles(["a"], () => {
+    var drone = drone_through([0, 4])
+    expect load(edit drone, "drone", 0s, failing: [(0, 0)]) == :uncovered([0])
+
+    for x in 1..=4 { publish(x, "b") }
+    drone.outcome = none
+    run_until(edit drone, it => it.loads.size == 4)
+    publish(0, "c")
+    expect load(edit drone, "drone", 11s) == :ready
+    expect columns(drone.loads[3..]) == [1, 2, 0, 3, 4]
   })
 }

@@ -97,19 +97,28 @@ fn Loading.serve(edit self, edit link: Link, library: Library) fails Ended | NoA
 
 // Gives each tile a turn, beginning with the first leg's. Now and then it goes back over the
 // earlier ones, so that a revision there doesn't wait until later legs have used up the time.
+// forecast.stet rehearses this order, and has to change with it.
 fn Loading.load_in_order(edit self, edit link: Link, library: Library) fails Ended | NoAnswer {
   proved require @follows(link)
   claim if succeeds { @follows(link) }
 
   tiles = @inventory.corridor.tiles.keys()
   var may_shrink = tiles.filter(tile => @inventory.needed.has(tile)).reversed()
+  given_up = @attempts.filter((_, past) => past.count >= max_attempts)
   var look_back_at = Clock.monotonic() + look_back_period
   for at, tile in tiles {
     @take_turn(edit link, library, tile, edit may_shrink)
 
     began = Clock.monotonic()
     if began < look_back_at { continue }
-    for earlier in tiles[..=at] { @take_turn(edit link, library, earlier, edit may_shrink) }
+    for earlier in tiles[..=at] {
+      // Making room for this would reorder the loads by the drone's pace, which no report can know.
+      if given_up.get(earlier) is some(past) and @look_at(library, earlier) == past.edition {
+        continue
+      }
+
+      @take_turn(edit link, library, earlier, edit may_shrink)
+    }
 
     // However long the corridor is, most of the time goes to getting further along it.
     ended = Clock.monotonic()
