@@ -4,7 +4,7 @@ import io
 import net
 import settings
 import tasks
-import ../src/drone { Drone, Leg, Outcome, Xy }
+import ../src/drone { Drone, Gap, Leg, Outcome, Report, Xy }
 
 fn publish(tile: Xy, contents: [u8]) {
   io.save("tiles/{tile.0}_{tile.1}.tile", contents, durable: false)
@@ -49,6 +49,29 @@ fn Radio.load(self, edit drone: Drone, expected: Outcome) {
   if drone.outcome is some(outcome) and outcome != expected { panic("the outcome was {outcome}") }
 }
 
+fn Radio.page(self, drone: Drone, number: u32, first: u32) -> Report {
+  deadline = Clock.monotonic() + 1m
+  while Clock.monotonic() < deadline {
+    @send(drone.check(number, first))
+    while @receive() is some(answer) {
+      if drone.read_report(answer, number, first) is some(page) { return page }
+    }
+  }
+
+  panic("the check got no answer")
+}
+
+// Sends the plan if it has to, and collects every page.
+fn Radio.check(self, edit drone: Drone, number: u32, expected: Report) {
+  @run_until(edit drone, it => it.stage is :waiting(_))
+  var report = @page(drone, number, 0)
+  while report.gaps.size < report.gap_count {
+    report.gaps.append(@page(drone, number, u32(report.gaps.size)).gaps)
+  }
+
+  if report != expected { panic("the report differs") }
+}
+
 fn largest_tile(port: net.Port) {
   contents = List.filled_by(16 << 20, at => u8(at % 251))
   publish((0, -1), contents)
@@ -79,7 +102,12 @@ fn largest_corridor(port: net.Port) {
     drone.tiles[(x, 9)] = copy "spare".bytes
   }
 
-  Radio(port).load(edit drone, :ready)
+  radio = Radio(port)
+  timed("checking the largest corridor", () => {
+    radio.check(edit drone, 1, Report { loads: 100_000, bytes: 500_000, discards: 100_000 })
+  })
+
+  radio.load(edit drone, :ready)
   if not drone.tiles.all(((x, y), contents) => y == 0 and contents == x.zero_pad(5).bytes) {
     panic("a tile differs")
   }
@@ -92,10 +120,27 @@ fn most_legs(port: net.Port) {
     legs: List.filled(512, Leg { to: nowhere, spots: List.filled(195, nowhere) }),
   }
 
-  Radio(port).load(edit drone, :uncovered(List.filled_by(512, leg => leg)))
+  radio = Radio(port)
+  gaps: List<Gap> = List.filled_by(512, leg => (leg, 255, (0, 5), 1))
+  radio.check(edit drone, 1, Report { gap_count: 512, gaps })
+  radio.load(edit drone, :uncovered(List.filled_by(512, leg => leg)))
 }
 
-// With 64 sessions from each of four addresses, a fifth is refused. Then they all load at once.
+// It comes too late for any of the largest corridor, and checks after its verdict.
+fn most_gaps(port: net.Port) {
+  var drone = Drone { ..drone_between((0, 0), (99_999, 0)), pad_seconds: 1 }
+  radio = Radio(port)
+  radio.run_until(edit drone, it => it.stage is :waiting(_))
+  _ = tasks.sleep(1s)
+  radio.run_until(edit drone, it => it.outcome is not none)
+
+  gaps: List<Gap> = List.filled_by(100_000, x => (0, 255, (x, 0), 4))
+  radio.check(edit drone, 1, Report { gap_count: 100_000, gaps })
+  radio.load(edit drone, :uncovered([0]))
+}
+
+// With 64 sessions from each of four addresses, a fifth is refused. Then they all check and load at
+// once.
 fn most_drones(port: net.Port) {
   for x in 0..5 { publish((x, 2), List.filled(100_000, u8(x))) }
   hosts: [Host; 4] = ["127.0.0.2", "127.0.0.3", "127.0.0.4", "127.0.0.5"]
@@ -106,7 +151,10 @@ fn most_drones(port: net.Port) {
   }
 
   Radio(port).load(edit extra, :refused(2))
-  tasks.each(edit drones, (i, drone) => radios[i].load(edit drone, :ready))
+  tasks.each(edit drones, (i, drone) => {
+    radios[i].check(edit drone, 1, Report { loads: 5, bytes: 500_000 })
+    radios[i].load(edit drone, :ready)
+  })
 }
 
 // A flood of hellos pushes out the oldest invitation, and doesn't stop the next drone.
@@ -151,6 +199,7 @@ fn main() {
   timed("the largest tile", () => largest_tile(port))
   timed("a revision", () => revision(port))
   timed("the largest corridor", () => largest_corridor(port))
+  timed("the most gaps", () => most_gaps(port))
   timed("the most legs", () => most_legs(port))
   timed("a flood of hellos", () => flood(port))
 
