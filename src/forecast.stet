@@ -50,6 +50,9 @@ fn Rehearsal.load_in_order(edit self) {
 }
 
 fn Rehearsal.take_turn(edit self, tile: Tile, edit may_shrink: List<Tile>) {
+  proved require @inventory.corridor.tiles.has(tile)
+  claim identical(@inventory.corridor, old @inventory.corridor)
+
   edition = @current.get(tile) else return
   while not @inventory.could_fit(tile, edition.size) and may_shrink.pop() is some(other) {
     revision = @current.get(other) else continue
@@ -66,6 +69,9 @@ fn Rehearsal.should_load(self, tile: Tile, edition: Edition) -> Bool {
 }
 
 fn Rehearsal.load(edit self, tile: Tile, edition: Edition) {
+  proved require @inventory.corridor.tiles.has(tile)
+  claim identical(@inventory.corridor, old @inventory.corridor)
+
   if not @should_load(tile, edition) { return }
   @discards += @inventory.make_room(tile, edition.size).size
   @inventory.record(tile, edition)

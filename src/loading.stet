@@ -64,6 +64,8 @@ fn accept_plan(edit link: Link, library: Library) -> Loading {
 
   var next = first_check
   while next is some(check) {
+    invariant loading.follows(link)
+
     loading.answer(edit link, library, check)
     next = link.wait_for_start()
   }
@@ -72,6 +74,12 @@ fn accept_plan(edit link: Link, library: Library) -> Loading {
 }
 
 fn Loading.answer(self, edit link: Link, library: Library, check: Check) fails NoAnswer {
+  // **A check gives no order,** and changes nothing that loading goes by. It only reads `self`, so
+  // it uses no try.
+  claim before Link.send(_, answer) { answer is :report(page) and page.number == check.number }
+  claim link.order == old link.order and link.grid == old link.grid
+  claim identical(link.reported, old link.reported)
+
   if check.number > link.check_number { link.keep_report(check.number, @make_report(library)) }
   link.send_page(check)
 }

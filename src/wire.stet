@@ -276,7 +276,12 @@ fn put_page(edit out: List<u8>, page: Page) {
   out.put_be32(page.discards)
   out.put_be32(page.gap_count)
   out.put_be32(page.first)
-  for gap in page.gaps { put_gap(edit out, gap) }
+  spec head = out
+  for at, gap in page.gaps {
+    invariant out == head + page.gaps[..at].flat_map(layout.gap)
+
+    put_gap(edit out, gap)
+  }
 }
 
 fn put_gap(edit out: List<u8>, gap: Gap) {
