@@ -3,6 +3,7 @@
 import crc
 import ./corridor { Leg }
 import ./coverage { Edition, Editions }
+import ./forecast { Report }
 import ./gaps { Gap }
 import ./geometry { Point, Tile }
 import ./plan { Plan }
@@ -55,6 +56,16 @@ pub spec fn answer_body(answer: Answer) -> [u8] {
     :refused(:too_large) => [4]
     :report(it) => page(it)
   }
+}
+
+// Whether it has the report's totals, and 95 of its gaps from `first`, or as many as are left.
+pub spec fn is_page_of(it: Page, report: Report) -> Bool {
+  it.loads == report.loads
+    and it.bytes == report.bytes
+    and it.discards == report.discards
+    and it.gap_count == report.gaps.size
+    and it.gaps.size == min(95, max(report.gaps.size - it.first, 0))
+    and every at, each in it.gaps { report.gaps.get(it.first + at) == each }
 }
 
 pub spec fn page(it: Page) -> [u8] {

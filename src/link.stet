@@ -6,11 +6,12 @@ import ./corridor { needs }
 import ./coverage { Edition, Editions, Verdict }
 import ./forecast { Report }
 import ./geometry { Grid, Tile }
+import ./layout
 import ./library { Snapshot }
 import ./plan { Plan }
 import ./reports { Reported, after_load, used_bytes }
 import ./sessions
-import ./wire { Answer, Check, PlanPart, Refusal, Request, Token }
+import ./wire { Answer, Check, Page, PlanPart, Refusal, Request, Token }
 
 const max_silence = 30s
 const max_lifetime = plan.max_pad_time + 1m
@@ -33,6 +34,11 @@ pub unique type Link {
   report: Report = Report { loads: 0, bytes: 0, discards: 0, gaps: [] },  // for that number
   pub readonly reported: ProofOnly<Reported> = proof_only(reports.nothing_yet()),
 } cleanup sessions.close(token)
+  // A report is only replaced by one with a higher number, so no number is used for two.
+  claim every method {
+    @check_number > old @check_number
+      or (@check_number == old @check_number and identical(@report, old @report))
+  }
 
 pub fn Link.new(socket: net.SocketId, drone: net.Peer, token: Token, grid: Grid) -> Link {
   Link { socket, drone, token, grid, opened_at: Clock.monotonic() }
@@ -50,11 +56,17 @@ spec fn Link.may_load(self, tile: Tile, edition: Edition) -> Bool {
   used_bytes(after_load(@reported.held, tile, edition)) <= @reported.capacity
 }
 
-// Both rules go by what the drone has said, and not by the server's record of it.
+// **All pages with one number are of one report.**
+spec fn Link.may_report(self, page: Page) -> Bool {
+  page.number == @check_number and layout.is_page_of(page, @report)
+}
+
+// The rules on orders go by what the drone has said, and not by the server's record of it.
 spec fn Link.may_send(self, answer: Answer) -> Bool {
   match answer {
     :discard(_, tiles) => @may_discard(tiles)
     :load(_, tile, edition) => @may_load(tile, edition)
+    :report(page) => @may_report(page)
     else => true
   }
 }
@@ -177,6 +189,8 @@ pub fn Link.wait_for_start(self) -> Check? fails Ended | Refusal {
 }
 
 pub fn Link.keep_report(edit self, number: u32, take report: Report) {
+  proved require number > @check_number
+
   @check_number = number
   @report = report
 }

@@ -76,7 +76,10 @@ fn accept_plan(edit link: Link, library: Library) -> Loading {
 fn Loading.answer(self, edit link: Link, library: Library, check: Check) fails NoAnswer {
   // **A check gives no order,** and changes nothing that loading goes by. It only reads `self`, so
   // it uses no try.
-  claim before Link.send(_, answer) { answer is :report(page) and page.number == check.number }
+  claim before Link.send(_, answer) {
+    answer is :report(page) and page.number == check.number and page.first == check.first
+  }
+
   claim link.order == old link.order and link.grid == old link.grid
   claim identical(link.reported, old link.reported)
 

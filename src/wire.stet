@@ -62,6 +62,8 @@ pub data Page {
 }
 
 pub fn Check.page_of(self, report: Report) -> Page {
+  claim result.number == @number and result.first == @first and layout.is_page_of(result, report)
+
   Page {
     number: @number,
     loads: u32(report.loads),
