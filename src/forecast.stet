@@ -2,8 +2,9 @@
 //
 // How many spares go depends on the order of the loads. So the steps here have the names and the
 // order of those in loading.stet, and have to change with them.
-import ./coverage { Edition, Editions }
-import ./gaps { Gap, Lacking }
+import ./corridor { needs }
+import ./coverage { Edition, Editions, holds_current }
+import ./gaps { Gap, Lacking, has_gap }
 import ./geometry { Tile }
 import ./inventory { Inventory }
 
@@ -17,6 +18,12 @@ type Rehearsal {
   bytes: Int = 0,
   discards: Int = 0,
 }
+  claim every method {
+    identical(@inventory.corridor, old @inventory.corridor)
+      and identical(@current, old @current)
+      and @loads >= old @loads
+      and (@loads > old @loads or identical(@inventory, old @inventory))
+  }
 
 // `current` is from a survey of the whole corridor, and `given_up` has the tiles whose current
 // editions have no tries left.
@@ -26,8 +33,35 @@ pub fn report(
   given_up: Set<Tile>,
   has_time: Bool,
 ) -> Report {
+  // **No bad news is hidden.** A needed tile is a gap on its leg if the server lacks it, or if the
+  // drone does and there's nothing to load.
+  claim every at, leg in inventory.corridor.route {
+    every tile: Tile {
+      if needs(leg, tile, inventory.corridor.grid) and not has_gap(result.gaps, at, tile) {
+        current.has(tile) and (result.loads > 0 or holds_current(inventory.needed, current, tile))
+      }
+    }
+  }
+
+  // A gap only blames the server's copy, or the time, if that's at fault.
+  claim every gap in result.gaps {
+    (gap.reason is :no_copy) == not current.has(gap.tile)
+      and not (has_time and gap.reason is :no_time)
+  }
+
+  claim if not has_time {
+    result.loads == 0 and result.bytes == 0 and result.discards == 0
+  }
+
   var rehearsal = Rehearsal { inventory, current, given_up }
-  while has_time and rehearsal.has_more_to_load() { rehearsal.load_in_order() }
+  while has_time and rehearsal.has_more_to_load() {
+    invariant identical(rehearsal.inventory.corridor, inventory.corridor)
+      and identical(rehearsal.current, current)
+    invariant rehearsal.loads > 0
+      or (rehearsal.loads == 0 and identical(rehearsal.inventory, inventory))
+
+    rehearsal.load_in_order()
+  }
 
   Report {
     loads: rehearsal.loads,
@@ -51,7 +85,6 @@ fn Rehearsal.load_in_order(edit self) {
 
 fn Rehearsal.take_turn(edit self, tile: Tile, edit may_shrink: List<Tile>) {
   proved require @inventory.corridor.tiles.has(tile)
-  claim identical(@inventory.corridor, old @inventory.corridor)
 
   edition = @current.get(tile) else return
   while not @inventory.could_fit(tile, edition.size) and may_shrink.pop() is some(other) {
@@ -70,7 +103,6 @@ fn Rehearsal.should_load(self, tile: Tile, edition: Edition) -> Bool {
 
 fn Rehearsal.load(edit self, tile: Tile, edition: Edition) {
   proved require @inventory.corridor.tiles.has(tile)
-  claim identical(@inventory.corridor, old @inventory.corridor)
 
   if not @should_load(tile, edition) { return }
   @discards += @inventory.make_room(tile, edition.size).size
@@ -80,6 +112,17 @@ fn Rehearsal.load(edit self, tile: Tile, edition: Edition) {
 }
 
 fn Rehearsal.find_lacking(self) -> Lacking {
+  claim every tile in @inventory.corridor.tiles {
+    result.has(tile) or holds_current(@inventory.needed, @current, tile)
+  }
+
+  claim every tile, reason in result {
+    (reason is :no_copy) == not @current.has(tile)
+      and if reason is :no_time {
+        @inventory.corridor.tiles.has(tile) and @should_load(tile, @current[tile])
+      }
+  }
+
   var lacking: Lacking = Map()
   for tile in @inventory.corridor.tiles {
     if coverage.is_covered(@inventory.needed, @current, tile) { continue }

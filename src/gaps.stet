@@ -1,6 +1,6 @@
 // Says why a drone lacks the tiles that it does, and which parts of its route need them.
-import ./corridor { Corridor, Leg }
-import ./geometry { Grid, Point, Tile, Triangle }
+import ./corridor { Corridor, Leg, needs }
+import ./geometry { Grid, Point, Tile, Triangle, is_near }
 import ./inventory { Inventory }
 
 pub table Reason | code: u8 {
@@ -26,8 +26,19 @@ const whole_leg: u8 = 255
 // Legs and their spots are numbered from 0.
 pub data Gap { leg: u16, spot: u8, tile: Tile, reason: Reason }
 
+pub spec fn has_gap(found: [Gap], leg: Int, tile: Tile) -> Bool {
+  any gap in found { gap.leg == leg and gap.tile == tile }
+}
+
 // Sorted by leg, spot, x and y.
 pub fn locate(corridor: Corridor, lacking: Lacking) -> List<Gap> {
+  claim every gap in result { lacking.get(gap.tile) == gap.reason }
+  claim every at, leg in corridor.route {
+    every tile: Tile {
+      if needs(leg, tile, corridor.grid) and lacking.has(tile) { has_gap(result, at, tile) }
+    }
+  }
+
   var found = List<Gap>()
   for at, leg in corridor.route {
     if corridor.legs[at].any(tile => lacking.has(tile)) {
@@ -39,15 +50,41 @@ pub fn locate(corridor: Corridor, lacking: Lacking) -> List<Gap> {
 }
 
 fn gaps_on(leg: Leg, number: u16, grid: Grid, lacking: Lacking) -> List<Gap> {
+  claim every gap in result { lacking.get(gap.tile) == gap.reason }
+  claim every tile: Tile {
+    if needs(leg, tile, grid) and lacking.has(tile) { has_gap(result, number, tile) }
+  }
+
   on_leg = Set.of(tiles_toward(leg, leg.to, grid))
   var found = List<Gap>()
   for tile in on_leg {
+    invariant every each in on_leg {
+      if not _rest.has(each) and lacking.has(each) { has_gap(found, number, each) }
+    }
+
     reason = lacking.get(tile) else continue
     found.push(Gap { leg: number, spot: whole_leg, tile, reason })
   }
 
   for at, spot in leg.spots {
-    for tile in tiles_toward(leg, spot, grid) {
+    invariant every each: Tile {
+      if lacking.has(each)
+          and (on_leg.has(each) or any done in leg.spots[..at] {
+            is_near(Triangle { a: leg.from, b: leg.to, c: done }, each, grid)
+          }) {
+        has_gap(found, number, each)
+      }
+    }
+
+    spec earlier = found
+    tiles = tiles_toward(leg, spot, grid)
+    for index, tile in tiles {
+      invariant every each: Tile {
+        if has_gap(earlier, number, each) or (lacking.has(each) and tiles[..index].has(each)) {
+          has_gap(found, number, each)
+        }
+      }
+
       reason = lacking.get(tile) else continue
       if not on_leg.has(tile) { found.push(Gap { leg: number, spot: u8(at), tile, reason }) }
     }
@@ -59,6 +96,10 @@ fn gaps_on(leg: Leg, number: u16, grid: Grid, lacking: Lacking) -> List<Gap> {
 
 // The tiles for the paths from a leg to one of its spots, or with its own end, for the leg itself.
 fn tiles_toward(leg: Leg, end: Point, grid: Grid) -> List<Tile> {
+  claim every tile: Tile {
+    if is_near(Triangle { a: leg.from, b: leg.to, c: end }, tile, grid) { result.has(tile) }
+  }
+
   triangle = Triangle { a: leg.from, b: leg.to, c: end }
   geometry.tiles_near(triangle, grid, corridor.max_tiles) catch _ {
     panic("the whole corridor is within the limit")

@@ -83,12 +83,33 @@ fn Loading.answer(self, edit link: Link, library: Library, check: Check) fails N
   claim link.order == old link.order and link.grid == old link.grid
   claim identical(link.reported, old link.reported)
 
+  // A new number always gets a new report.
+  claim before Link.keep_report(_, number, report) {
+    number == check.number and last Loading.make_report returned made and identical(report, made)
+  }
+
+  claim if succeeds {
+    link.check_number == max(check.number, old link.check_number)
+  }
+
   if check.number > link.check_number { link.keep_report(check.number, @make_report(library)) }
   link.send_page(check)
 }
 
 // Unlike a verdict, it needs every tile's file even once the time is up, to give the reasons.
 fn Loading.make_report(self, library: Library) -> Report fails NoAnswer {
+  claim before forecast.report(inventory, current, _, _) {
+    identical(inventory, @inventory)
+      and last Library.survey(source, asked) returned found
+      and source == library
+      and asked == @inventory.corridor.tiles
+      and identical(current, found)
+  }
+
+  claim if succeeds {
+    any forecast.report returned made { identical(result, made) }
+  }
+
   current = library.survey(@inventory.corridor.tiles)
   given_up = Set.of(current.keys().filter(tile => @has_given_up(tile, current[tile])))
   has_time = @has_time()
