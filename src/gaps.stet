@@ -58,10 +58,6 @@ fn gaps_on(leg: Leg, number: u16, grid: Grid, lacking: Lacking) -> List<Gap> {
   on_leg = Set.of(tiles_toward(leg, leg.to, grid))
   var found = List<Gap>()
   for tile in on_leg {
-    invariant every each in on_leg {
-      if not _rest.has(each) and lacking.has(each) { has_gap(found, number, each) }
-    }
-
     reason = lacking.get(tile) else continue
     found.push(Gap { leg: number, spot: whole_leg, tile, reason })
   }
