@@ -82,7 +82,8 @@
 
 ### The log and the exit code
 - The line for an uncovered verdict gives, for each reason that applies, how many distinct tiles
-  have it, and the first of them on the route. A check logs no verdict.
+  have it, and one from the earliest leg that has any. A check logs no verdict.
 - Once the pad time is up, a verdict doesn't wait for a look at the tiles that the drone lacks. Their
   reasons are found after it's sent, and are left out of the log if the server is stopped meanwhile.
+  The session's next request waits for that, which takes under a second for 100,000 tiles.
 - The exit code is 0 after SIGTERM, 2 for a bad option or folder, and 1 for any other failure.
