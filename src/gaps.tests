@@ -29,7 +29,8 @@ test "the last of 255 spots isn't taken for the leg itself" {
 
 type Near = Int where -250 <= it <= 250
 type Xy = (Near, Near)
-type Stops = List<(Xy, Xy, List<Xy>)> where it.size <= 4
+type MoreSpots = List<Xy> where it.size <= 254  // A plan counts a leg's spots in one byte.
+type Stops = List<(Xy, Xy, MoreSpots)> where it.size <= 4
 
 fn touches(leg: Leg, end: Point, tile: Tile) -> Bool {
   geometry.tiles_near(Triangle { a: leg.from, b: leg.to, c: end }, grid, 100).has(tile)
