@@ -1,25 +1,30 @@
 # Notes
 
 ## Open questions about the spec
-- **May a true report cost a drone that never checks one small change?** The two clash in one case:
-  a revision was given up on, loading goes on after a verdict for over 10 seconds, and that tile
-  stops fitting. The check for revisions then replaced larger outdated copies early, so the number of
-  discards depended on the drone's pace. Here the report stays true. Such a drone gets the same tiles
-  and verdict as before, in a quick drone's order, and so may discard as many spares as that one.
+- **Should `--discard-outdated` discard an outdated copy of a tile that the route needs?** It was
+  asked to discard "every copy that's outdated", but SPEC.md says that a needed tile is never
+  discarded. Here SPEC.md wins, and such a copy stays until its replacement has arrived. A drone
+  that's ready has a current one. But a drone that's told that a leg is uncovered may still hold an
+  outdated copy on that leg, as without the option.
 
 ## Rules that must always hold
 1. No tile that the corridor touches is overlooked, even if it only touches at a corner.
 2. A drone is told that it's ready only if it has a verified, current copy of every such tile.
 3. A drone that isn't ready is told exactly which legs are uncovered.
 4. A tile that's revised during loading is loaded again, if there's time and room.
-5. A drone is never told to discard a tile that its route needs.
+5. A drone is never told to discard a tile that its route needs, even if its copy is outdated.
 6. A drone is never sent a tile that it has no room for.
-7. A report is true. If things go as it assumes, loading takes exactly its loads, bytes and
-   discards, and leaves just the legs of its gaps uncovered.
+7. A report is true, whatever the drone's pace. If things go as it assumes, loading takes exactly its
+   loads, bytes and discards, and leaves just the legs of its gaps uncovered. (The last line under
+   Checks has the one exception.)
 8. A check gives no order and uses no try. Apart from the time that it takes, the session goes on as
    it would have.
 9. All pages with one number are of one report.
-10. A lost, damaged, repeated, late or stranger's datagram never breaks any of these.
+10. With `--discard-outdated`, a drone that's ready within its pad time has no copy left that was
+    outdated at the look after its first DONE 0. A needed tile that's since been changed back to the
+    drone's copy is current again, and stays by rule 5.
+11. A current copy is only ever discarded to make room.
+12. A lost, damaged, repeated, late or stranger's datagram never breaks any of these.
 
 ## Other rules
 ### Routes, tiles and limits
@@ -48,8 +53,10 @@
 - A transfer that fails is tried again at once.
 - While later legs load, earlier tiles are checked for revisions every 10 seconds. If that check and
   its loads are slow, the next waits four times as long as they took. It makes no room for a revision
-  that was given up on before the server last began again from the first leg, as after a verdict.
-- Spare tiles are discarded only when room is needed, in the order that the drone listed them.
+  that was given up on before the server last began again from the first leg, as after a verdict. So
+  a slow drone discards as many spares as a quick one, whether or not it has asked for a report.
+- Spare tiles are discarded when room is needed, in the order that the drone listed them. Only
+  `--discard-outdated` discards any sooner.
 - An outdated copy of a needed tile is never discarded. It stays until its replacement has arrived.
 - One revision of a tile is tried three times in a session, and then its legs are uncovered. A new
   revision gets three tries of its own.
@@ -60,6 +67,19 @@
 - "Current" means when the server looked, which is after the drone's last order was done. A drone
   isn't called back for a revision that comes later.
 - The verdict comes as soon as nothing more can be loaded. It doesn't wait for a missing tile.
+
+### With `--discard-outdated`
+- At a session's first DONE 0, the server looks at the file of each spare tile that the plan lists.
+  Before any LOAD, it has every outdated copy among them discarded, even if there's room to spare.
+  They go in the drone's order, 128 to a DISCARD, with the rest in the last.
+- A copy is outdated if the server's differs from it in size or hash, even if the drone's is the
+  newer, or the file is half written. If the server has no current copy, the drone's isn't outdated,
+  and the log doesn't name that file.
+- There's one look in a session, even if it found nothing and DONE 0 comes again. A spare that's
+  revised after its file was looked at stays, unless its room is needed.
+- The look uses pad time, and stops when that's up. If it's up by the end of the look, nothing is
+  discarded. Otherwise all the discards are ordered, even if it runs out between two of them.
+- A report that's made before the first DONE 0 counts these discards, from a look of its own.
 
 ### Checks
 - A check is answered between the whole plan and DONE 0, and between a verdict and the next order.
