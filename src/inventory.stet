@@ -4,7 +4,7 @@ import ./coverage { Edition, Editions }
 import ./geometry { Tile }
 import ./reports { Holdings, after_discards, after_load, used_bytes }
 
-pub data Spare { tile: Tile, size: u32 }
+pub data Spare { tile: Tile, edition: Edition }
 
 pub type Inventory {
   pub readonly corridor: Corridor,
@@ -18,14 +18,12 @@ pub type Inventory {
   claim every tile: Tile {
     @needed.get(tile) == if @corridor.tiles.has(tile) { @held.get(tile) } else { none }
   }
-  claim every spare in @spare {
-    @held.get(spare.tile) is some(edition) and edition.size == spare.size
-  }
+  claim every spare in @spare { @held.get(spare.tile) == spare.edition }
   claim are_distinct(@spare)
   claim @needed_bytes + @spare_bytes == used_bytes(@held)
   claim every spare in @spare { not @corridor.tiles.has(spare.tile) }
   claim @needed_bytes == @needed.values().sum(edition => edition.size)
-  claim @spare_bytes == @spare.sum(spare => spare.size)
+  claim @spare_bytes == @spare.sum(spare => spare.edition.size)
 
 spec fn are_distinct(spare: [Spare]) -> Bool {
   every later in 0..spare.size {
@@ -41,7 +39,7 @@ pub fn Inventory.new(take corridor: Corridor, capacity: Size, held: Editions) ->
   var needed: Editions = Map(), spare = List<Spare>()
   for tile, edition in held {
     invariant every each in spare {
-      not _rest.has(each.tile) and held.get(each.tile) is some(its) and its.size == each.size
+      not _rest.has(each.tile) and held.get(each.tile) == each.edition
     }
 
     invariant are_distinct(spare)
@@ -51,20 +49,20 @@ pub fn Inventory.new(take corridor: Corridor, capacity: Size, held: Editions) ->
     }
 
     invariant needed.values().sum(each => each.size)
-        + spare.sum(each => each.size)
+        + spare.sum(each => each.edition.size)
         + used_bytes(_rest)
       == used_bytes(SpecMap.of(held))
 
     if corridor.tiles.has(tile) {
       needed[tile] = edition
     } else {
-      spare.push(Spare { tile, size: edition.size })
+      spare.push(Spare { tile, edition })
     }
   }
 
   spare.reverse()
   needed_bytes = needed.values().sum(edition => Int(edition.size))
-  spare_bytes = spare.sum(each => Int(each.size))
+  spare_bytes = spare.sum(each => Int(each.edition.size))
   Inventory {
     corridor,
     capacity,
@@ -83,7 +81,7 @@ pub spec fn Inventory.needed_with(self, tile: Tile, size: Int) -> Int {
 }
 
 pub spec fn Inventory.has_room(self, tile: Tile, size: Int) -> Bool {
-  @needed_with(tile, size) + @spare.sum(spare => spare.size) <= @capacity
+  @needed_with(tile, size) + @spare.sum(spare => spare.edition.size) <= @capacity
 }
 
 // Whether it would fit once all the spare tiles had gone.
@@ -131,11 +129,30 @@ pub fn Inventory.make_room(edit self, tile: Tile, size: u32) -> List<Tile> {
   var discarded = List<Tile>()
   while @room_for(tile) < size {
     spare = @spare.pop() else panic("it fits without the spare tiles")
-    @spare_bytes -= spare.size
+    @spare_bytes -= spare.edition.size
     @held = proof_only(@held.without(spare.tile))
     discarded.push(spare.tile)
   }
 
+  discarded
+}
+
+// Returns the spare tiles that are outdated, in the drone's order, and counts them as gone. A tile
+// that `current` lacks may have come from another depot, so it stays.
+pub fn Inventory.remove_outdated(edit self, current: Editions) -> List<Tile> {
+  var discarded = List<Tile>(), kept = List<Spare>()
+  while @spare.pop() is some(spare) {
+    if current.get(spare.tile) is some(edition) and edition != spare.edition {
+      @spare_bytes -= spare.edition.size
+      @held = proof_only(@held.without(spare.tile))
+      discarded.push(spare.tile)
+    } else {
+      kept.push(spare)
+    }
+  }
+
+  kept.reverse()
+  @spare = kept
   discarded
 }
 
