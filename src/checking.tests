@@ -2,7 +2,10 @@
 import tasks
 import server/scenarios { checkpoint, remove_file, wait, write_file }
 import ./drone { Drone, Gap, Leg, Outcome, Report, Xy }
-import ./scene { ask, columns, drone_through, finish, publish, run_until, terrain, with_tiles }
+import ./scene {
+  answer_to, ask, columns, contents, drone_through, finish, page, path, publish, run_until,
+  send_plan, terrain, with_tiles,
+}
 
 with scenarios
 
@@ -21,34 +24,11 @@ fn pilot() -> Drone {
   }
 }
 
-fn path(tile: Xy) -> Text { "tiles/{tile.0}_{tile.1}.tile" }
-
-fn contents(size: Int, name: Str = "hill") -> List<u8> { terrain(size, name).into_bytes() }
-
 fn with_five_tiles(scene: fn()) {
   with_tiles([], () => {
     for tile in five { write_file(path(tile), contents(1000)) }
     scene()
   })
-}
-
-fn send_plan(edit drone: Drone, name: Str = "drone") {
-  run_until(edit drone, name, it => it.stage is :waiting(_))
-}
-
-// Waits long enough for a survey, since each simulated read takes 2 ms.
-fn answer_to(name: Str, datagram: [u8]) -> List<u8> {
-  var answer = ask(name, datagram)
-  for _ in 0..4 {
-    if answer.is_empty() { answer = ask(name, []) }
-  }
-
-  answer
-}
-
-fn page(drone: Drone, number: u32, first: u32 = 0, name: Str = "drone") -> Report {
-  drone.read_report(answer_to(name, drone.check(number, first)), number, first)
-    else panic("check {number} got no report")
 }
 
 fn is_ignored(drone: Drone, number: u32) -> Bool {

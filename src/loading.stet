@@ -34,12 +34,13 @@ spec fn Loading.follows(self, link: Link) -> Bool {
     and identical(@inventory.held, link.reported.held)
 }
 
-pub fn run(take link: Link, library: Library) {
+pub fn run(take link: Link, library: Library, discard_outdated: Bool) {
   {
     var loading = accept_plan(edit link, library) catch Refusal(reason) {
       return link.refuse(reason)
     }
 
+    if discard_outdated { loading.discard_outdated(edit link, library) }
     loading.serve(edit link, library)
   } catch e {
     match e {
@@ -117,6 +118,25 @@ fn Loading.make_report(self, library: Library) -> Report fails NoAnswer {
     else fail NoAnswer {}
 }
 
+// An outdated copy of a needed tile stays until loading replaces it, so this is only about spares.
+fn Loading.discard_outdated(edit self, edit link: Link, library: Library) fails Ended | NoAnswer {
+  proved require @follows(link)
+  claim if succeeds { @follows(link) }
+
+  current = @look_at_spares(library)
+  if @has_time() { link.discard(@inventory.remove_outdated(current)) }
+}
+
+// Unlike a survey, it reads no more once the time is up, and a missing file is nothing to log.
+fn Loading.look_at_spares(self, library: Library) -> Editions fails NoAnswer {
+  var current: Editions = Map()
+  for spare in @inventory.spare {
+    if @look_at(library, spare.tile) is some(edition) { current[spare.tile] = edition }
+  }
+
+  current
+}
+
 fn Loading.serve(edit self, edit link: Link, library: Library) fails Ended | NoAnswer {
   proved require @follows(link)
 
@@ -180,7 +200,8 @@ fn Loading.take_turn(
   @load(edit link, library, tile, edition)
 }
 
-// Returns none if the time is up, or the tile can't be read. The survey in `conclude` logs that.
+// Returns none if the time is up, or the tile can't be read. If it's a needed one, the survey in
+// `conclude` logs that.
 fn Loading.look_at(self, library: Library, tile: Tile) -> Edition? fails NoAnswer {
   if not @has_time() { return none }
   library.edition(tile) catch io.Error(_) { none }

@@ -1,4 +1,5 @@
 // corridor --listen HOST:PORT --tiles FOLDER --tile-size METERS --margin METERS
+//   [--discard-outdated]
 //
 // A UDP server that loads delivery drones with the terrain tiles that their routes need.
 import cli
@@ -15,10 +16,11 @@ import ./server
 import ./sessions { Sessions }
 
 data Options is cli.Cli {
-  listen: net.Address,  // where drones send their datagrams
-  tiles: cli.File,      // the folder of tiles, which are named like 12_-3.tile
-  tile_size: TileSize,  // the width of a tile, in meters
-  margin: Margin,       // how far the corridor reaches on every side, in meters
+  listen: net.Address,     // where drones send their datagrams
+  tiles: cli.File,         // the folder of tiles, which are named like 12_-3.tile
+  tile_size: TileSize,     // the width of a tile, in meters
+  margin: Margin,          // how far the corridor reaches on every side, in meters
+  discard_outdated: Bool,  // before loading, discard outdated copies that the route doesn't need
 }
 
 // **A verdict is true of a survey that began after the drone's latest request.**
@@ -53,7 +55,7 @@ fn main() -> u8 {
   Console.line("listening on {options.listen}")
   with Sessions = sessions.new(), Hashes = library.no_hashes() {
     was_told_to_stop = tasks.cancel_when(
-      () => server.serve(socket, tiles, grid),
+      () => server.serve(socket, tiles, grid, options.discard_outdated),
       () => { _ = Signal.wait_for_term() },
     )
     if was_told_to_stop { 0 } else { io.report(1, "corridor: the socket failed") }

@@ -1,15 +1,17 @@
 // Helpers for the tests that run the real main on a simulated network, disk and clock.
 import server/scenarios { udp_connect_to, wait, write_bytes, write_file }
-import ./drone { Drone, Leg, Outcome }
+import ./drone { Drone, Leg, Outcome, Report, Xy }
 import ./main
 
 // Tile (x, 0) has the text at index x.
-pub fn with_tiles(texts: [Str], scene: fn()) {
+pub fn with_tiles(texts: [Str], discard_outdated: Bool = false, scene: fn()) {
+  var settings: List<Str> = [
+    "--listen", "127.0.0.1:8090", "--tiles", "tiles", "--tile-size", "100", "--margin", "10",
+  ]
+  if discard_outdated { settings.push("--discard-outdated") }
   scenarios.run(
     main.main,
-    settings: [
-      "--listen", "127.0.0.1:8090", "--tiles", "tiles", "--tile-size", "100", "--margin", "10",
-    ],
+    settings: settings,
     files: [("tiles/README", "Other files are ignored.")],
     () => {
       for x, text in texts { publish(x, text) }
@@ -18,13 +20,17 @@ pub fn with_tiles(texts: [Str], scene: fn()) {
   )
 }
 
+pub fn path(tile: Xy) -> Text { "tiles/{tile.0}_{tile.1}.tile" }
+
+pub fn contents(size: Int, name: Str = "hill") -> List<u8> { terrain(size, name).into_bytes() }
+
 pub fn publish(x: Int, text: Str) { write_file("tiles/{x}_0.tile", text) }
 
 pub fn text_of(drone: Drone, x: Int) -> Text? {
   drone.tiles.get((x, 0)).map(bytes => bytes.utf8_lossy())
 }
 
-pub fn columns(tiles: [drone.Xy]) -> List<Int> { tiles.map(tile => tile.0) }
+pub fn columns(tiles: [Xy]) -> List<Int> { tiles.map(tile => tile.0) }
 
 // No two of its fragments are alike.
 pub fn terrain(size: Int, name: Str = "hill") -> Text {
@@ -88,3 +94,22 @@ pub fn finish(edit drone: Drone, name: Str = "drone") -> Outcome {
 }
 
 pub fn outcome_for(take drone: Drone, name: Str = "drone") -> Outcome { finish(edit drone, name) }
+
+pub fn send_plan(edit drone: Drone, name: Str = "drone") {
+  run_until(edit drone, name, it => it.stage is :waiting(_))
+}
+
+// Waits long enough for a survey, since each simulated read takes 2 ms.
+pub fn answer_to(name: Str, datagram: [u8]) -> List<u8> {
+  var answer = ask(name, datagram)
+  for _ in 0..4 {
+    if answer.is_empty() { answer = ask(name, []) }
+  }
+
+  answer
+}
+
+pub fn page(drone: Drone, number: u32, first: u32 = 0, name: Str = "drone") -> Report {
+  drone.read_report(answer_to(name, drone.check(number, first)), number, first)
+    else panic("check {number} got no report")
+}
