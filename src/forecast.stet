@@ -22,16 +22,18 @@ type Rehearsal {
     identical(@inventory.corridor, old @inventory.corridor)
       and identical(@current, old @current)
       and @loads >= old @loads
-      and (@loads > old @loads or identical(@inventory, old @inventory))
+      and (@loads > old @loads or identical(@inventory.needed, old @inventory.needed))
   }
 
 // `current` is from a survey of the whole corridor, and `given_up` has the tiles whose current
-// editions have no tries left.
+// editions have no tries left. `spares` is from a look at the drone's other tiles, if loading would
+// begin by discarding the outdated ones.
 pub fn report(
   inventory: Inventory,
   current: Editions,
   given_up: Set<Tile>,
   has_time: Bool,
+  spares: Editions? = none,
 ) -> Report {
   // **No bad news is hidden.** A needed tile is a gap on its leg if the server lacks it, or if the
   // drone does and there's nothing to load.
@@ -54,11 +56,12 @@ pub fn report(
   }
 
   var rehearsal = Rehearsal { inventory, current, given_up }
+  if has_time and spares is some(editions) { rehearsal.discard_outdated(editions) }
   while has_time and rehearsal.has_more_to_load() {
     invariant identical(rehearsal.inventory.corridor, inventory.corridor)
       and identical(rehearsal.current, current)
     invariant rehearsal.loads > 0
-      or (rehearsal.loads == 0 and identical(rehearsal.inventory, inventory))
+      or (rehearsal.loads == 0 and identical(rehearsal.inventory.needed, inventory.needed))
 
     rehearsal.load_in_order()
   }
@@ -69,6 +72,10 @@ pub fn report(
     discards: rehearsal.discards,
     gaps: gaps.locate(inventory.corridor, rehearsal.find_lacking()),
   }
+}
+
+fn Rehearsal.discard_outdated(edit self, spares: Editions) {
+  @discards += @inventory.remove_outdated(spares).size
 }
 
 fn Rehearsal.has_more_to_load(self) -> Bool {

@@ -23,6 +23,7 @@ data Attempts { edition: Edition, count: Int }
 type Loading {
   inventory: Inventory,
   deadline: MonotonicTime,
+  will_discard_outdated: Bool,  // with that option, until the first DONE 0
   attempts: Map<Tile, Attempts> = Map(),
 }
 
@@ -36,11 +37,11 @@ spec fn Loading.follows(self, link: Link) -> Bool {
 
 pub fn run(take link: Link, library: Library, discard_outdated: Bool) {
   {
-    var loading = accept_plan(edit link, library) catch Refusal(reason) {
+    var loading = accept_plan(edit link, library, discard_outdated) catch Refusal(reason) {
       return link.refuse(reason)
     }
 
-    if discard_outdated { loading.discard_outdated(edit link, library) }
+    if loading.will_discard_outdated { loading.discard_outdated(edit link, library) }
     loading.serve(edit link, library)
   } catch e {
     match e {
@@ -50,7 +51,7 @@ pub fn run(take link: Link, library: Library, discard_outdated: Bool) {
 }
 
 // Answers checks until the drone asks for its first order.
-fn accept_plan(edit link: Link, library: Library) -> Loading {
+fn accept_plan(edit link: Link, library: Library, will_discard_outdated: Bool) -> Loading {
   claim if succeeds { result.follows(link) }
 
   (given, first_check) = link.receive_plan()
@@ -60,6 +61,7 @@ fn accept_plan(edit link: Link, library: Library) -> Loading {
     Loading {
       inventory: Inventory(corridor, given.capacity, given.held),
       deadline: opened_at + given.pad_time,
+      will_discard_outdated,
     }
   }) else fail NoAnswer {}
 
@@ -99,7 +101,7 @@ fn Loading.answer(self, edit link: Link, library: Library, check: Check) fails N
 
 // Unlike a verdict, it needs every tile's file even once the time is up, to give the reasons.
 fn Loading.make_report(self, library: Library) -> Report fails NoAnswer {
-  claim before forecast.report(inventory, current, _, _) {
+  claim before forecast.report(inventory, current, _, _, _) {
     identical(inventory, @inventory)
       and last Library.survey(source, asked) returned found
       and source == library
@@ -111,10 +113,11 @@ fn Loading.make_report(self, library: Library) -> Report fails NoAnswer {
     any forecast.report returned made { identical(result, made) }
   }
 
+  spares: Editions? = if @will_discard_outdated { @look_at_spares(library) } else { none }
   current = library.survey(@inventory.corridor.tiles)
   given_up = Set.of(current.keys().filter(tile => @has_given_up(tile, current[tile])))
   has_time = @has_time()
-  cores.compute(() => forecast.report(@inventory, current, given_up, has_time))
+  cores.compute(() => forecast.report(@inventory, current, given_up, has_time, spares))
     else fail NoAnswer {}
 }
 
@@ -123,6 +126,7 @@ fn Loading.discard_outdated(edit self, edit link: Link, library: Library) fails 
   proved require @follows(link)
   claim if succeeds { @follows(link) }
 
+  @will_discard_outdated = false
   current = @look_at_spares(library)
   if @has_time() { link.discard(@inventory.remove_outdated(current)) }
 }

@@ -1,9 +1,9 @@
 // What --discard-outdated changes, through the real main.
 import tasks
-import server/scenarios { checkpoint, remove_file, run_command, wait, write_file }
-import ./drone { Drone, Xy }
+import server/scenarios { checkpoint, run_command, wait, write_file }
+import ./drone { Drone, Report, Xy }
 import ./scene {
-  answer_to, contents, drone_through, finish, path, run_until, send_plan, with_tiles,
+  answer_to, contents, drone_through, finish, page, path, run_until, send_plan, with_tiles,
 }
 
 with scenarios
@@ -71,6 +71,8 @@ test "without the option, outdated spares stay, and their files aren't read" {
     var drone = with_two_outdated()
     wait(10s)  // The server remembers the hashes of files that are this old.
     opened = Disk.open.calls.size
+    send_plan(edit drone)
+    expect page(drone, 1) == Report {}
     expect orders_for(edit drone) == [] and drone.outcome == :ready
     expect Disk.open.calls.size - opened == 2
   })
@@ -96,6 +98,7 @@ test "current copies still make way once that room is used up" {
   with_depot(() => {
     var drone = pilot([current(6, 5), current(7, 5), outdated(5, 5)], capacity: 3000)
     send_plan(edit drone)
+    expect page(drone, 1) == Report { loads: 2, bytes: 2000, discards: 2 }
     expect orders_for(edit drone)
       == [:discard([(5, 5)]), :load((0, 0)), :discard([(6, 5)]), :load((1, 0))]
     expect drone.outcome == :ready
@@ -108,6 +111,7 @@ test "a copy isn't outdated if the server's file is missing or empty" {
     var drone = pilot([outdated(8, 5), outdated(9, 5), current(0, 0), current(1, 0)])
     send_plan(edit drone)
     since = checkpoint()
+    expect page(drone, 1) == Report {}
     expect orders_for(edit drone) == [] and drone.outcome == :ready
     expect not since.was_logged("_5.tile")
   })
@@ -117,6 +121,7 @@ test "many outdated copies go in orders of 128, even if the time runs out betwee
   with_depot(() => {
     var drone = Drone { ..with_many_outdated(), pad_seconds: 10 }
     send_plan(edit drone)
+    expect page(drone, 1) == Report { discards: 200 }
     run_until(edit drone, it => it.order == 1)
     expect drone.discards == List.filled_by(128, x => (x, 9))
     wait(each(0s, 10s))
@@ -129,10 +134,12 @@ test "the look comes at the first DONE 0, and a later revision stays" {
   with_depot(() => {
     var drone = pilot([current(5, 5), current(6, 5), current(0, 0), current(1, 0)])
     send_plan(edit drone)
+    expect page(drone, 1) == Report {}
     revise((5, 5))
     expect orders_for(edit drone) == [:discard([(5, 5)])] and drone.outcome == :ready
 
     revise((6, 5))
+    expect page(drone, 2) == Report {}
     expect answer_to("drone", drone.request()) == drone.datagram(0x87, [0, 0, 0, 1])
   })
 }
@@ -143,6 +150,7 @@ test "a look that found nothing isn't made again when DONE 0 is repeated" {
     expect orders_for(edit drone) == [] and drone.outcome == :ready
 
     revise((5, 5))
+    expect page(drone, 1) == Report {}
     expect answer_to("drone", drone.request()) == drone.datagram(0x87, [0, 0, 0, 0])
   })
 }
@@ -152,6 +160,7 @@ test "once the pad time is up, nothing is discarded" {
     var drone = Drone { ..with_two_outdated(), pad_seconds: 1 }
     send_plan(edit drone)
     wait(2s)
+    expect page(drone, 1) == Report {}
     expect orders_for(edit drone) == [] and drone.outcome == :ready
   })
 }
@@ -167,10 +176,22 @@ test "if the pad time runs out during the look, it stops, and nothing is discard
   })
 }
 
+test "if the pad time runs out during a check's look, its report has no discards" {
+  with_depot(() => {
+    var drone = Drone { ..with_many_outdated(), pad_seconds: 1 }
+    send_plan(edit drone)
+    wait(800ms)
+    expect page(drone, 1) == Report {}
+  })
+}
+
 test "an outdated copy of a needed tile is replaced, and stays if it can't be" {
   with_depot(() => {
     var drone = pilot([outdated(0, 0), outdated(5, 5), outdated(1, 0)])
     write_file(path((1, 0)), contents(9001))
+    send_plan(edit drone)
+    expect page(drone, 1)
+      == Report { loads: 1, bytes: 1000, discards: 1, gap_count: 1, gaps: [(0, 255, (1, 0), 2)] }
     expect orders_for(edit drone) == [:discard([(5, 5)]), :load((0, 0))]
     expect drone.outcome == :uncovered([0]) and drone.tiles.get((1, 0)) == outdated(1, 0).1
   })
