@@ -257,9 +257,12 @@ test "sessions that check at once each have their own numbers and reports" {
 
 type Small = Int where 1 <= it <= 5
 type Free = Int where 0 <= it <= 12
-type Spares = List<Small> where it.size <= 8
+type Spares = List<Spare> where it.size <= 8
 type Held = absent | current | outdated(Small)
 type Change = kept | removed | revised(Small)
+
+// `file` is the size of the server's copy, which is the same as the drone's if the sizes agree.
+data Spare { size: Small, file: Small? }
 
 // `changes` are to its file, and each comes after a verdict. If it `is_failing`, it never arrives
 // before the first verdict.
@@ -317,7 +320,11 @@ fn change(edit files: Map<Xy, List<u8>>, tile: Xy, how: Change, letter: u8) {
 // Publishes the first files, and returns them with a drone that has the first copies.
 fn begin(stories: [Story; 5], spares: Spares, free: Free) -> (Drone, Map<Xy, List<u8>>) {
   var drone = Drone { ..pilot(), pad_seconds: 3600 }, files = Map<Xy, List<u8>>()
-  for x, size in spares { drone.tiles[(x, 9)] = List.filled(size, u8('s')) }
+  for x, spare in spares {
+    drone.tiles[(x, 9)] = List.filled(spare.size, u8('s'))
+    if spare.file is some(size) { change(edit files, (x, 9), :revised(size), 's') }
+  }
+
   for at, tile in five {
     if stories[at].size is some(size) { change(edit files, tile, :revised(size), 'a') }
     match stories[at].held {
@@ -343,7 +350,7 @@ test "loading does just what the report said, at any pace and after any verdict"
   is_slow: Bool,
 ) {
   pace = if is_slow { 11s } else { 0s }
-  with_tiles([], () => {
+  with_tiles([], discard_outdated: each(false, true), () => {
     var (drone, files) = begin(stories, spares, free)
     send_plan(edit drone)
     if has_failures {
@@ -367,7 +374,7 @@ test "a drone that checks gets the same orders and verdicts as one that doesn't"
   spares: Spares,
   free: Free,
 ) {
-  with_tiles([], () => {
+  with_tiles([], discard_outdated: each(false, true), () => {
     var (drone, files) = begin(stories, spares, free)
     var twin = copy drone
     send_plan(edit drone)

@@ -152,7 +152,7 @@ test "every order and verdict is right when it's sent, whatever has gone wrong" 
   }
 
   drone.capacity = drone.used_bytes() + free
-  with_tiles(current.map(text => text[..]), () => {
+  with_tiles(current.map(text => text[..]), discard_outdated: each(false, true), () => {
     var pad = Pad { drone, current }
     for (calm, mishap) in mishaps {
       for _ in 0..calm { pad.exchange() }

@@ -216,3 +216,54 @@ test "whatever the disk does, a current copy stays while there's room" {
     expect drone.discards.all(tile => tile == (7, 5) or tile == (5, 5))
   })
 }
+
+// ## Against a plain model
+
+type Small = Int where 1 <= it <= 3
+type Free = Int where 0 <= it <= 4
+
+// A file or a copy, which is its size in bytes of one letter.
+data Version { size: Small, is_revised: Bool }
+
+// A drone lists its copies by `rank`.
+data Column { file: Version?, held: Version?, rank: u8 }
+
+fn Version.bytes(self) -> List<u8> {
+  List.filled(@size, if @is_revised { u8('b') } else { 'a' })
+}
+
+fn Column.is_outdated(self) -> Bool { @file is not none and @held is not none and @file != @held }
+
+// The route needs columns 0 and 1.
+test "after its outdated spares, a drone gets just the orders of one that never had them" (
+  world: [Column; 8],
+  free: Free,
+) {
+  listed = List.filled_by(8, x => x).sorted_by(x => world[x].rank)
+  var drone = pilot(listed.filter_map(x => world[x].held.map(it => ((x, 0), it.bytes()))))
+  drone.capacity = drone.used_bytes() + free
+  stale: List<Xy> = listed.filter(x => x > 1 and world[x].is_outdated()).map(x => (x, 0))
+  var twin = copy drone
+  twin.tiles.retain((tile, _) => not stale.has(tile))
+
+  var expected: List<Order> = if stale.is_empty() { [] } else { [:discard(stale)] }
+  with_columns(world, discard_outdated: false, () => expected.append(orders_for(edit twin)))
+  with_columns(world, discard_outdated: true, () => { expect orders_for(edit drone) == expected })
+
+  expect drone.outcome == twin.outcome and drone.tiles == twin.tiles
+  for x, column in world {
+    if drone.outcome == :ready and column.file is some(file) {
+      expect drone.tiles.get((x, 0)) is none or drone.tiles[(x, 0)] == file.bytes()
+    }
+  }
+}
+
+fn with_columns(world: [Column], discard_outdated: Bool, scene: fn()) {
+  with_tiles([], discard_outdated, () => {
+    for x, column in world {
+      if column.file is some(file) { write_file(path((x, 0)), file.bytes()) }
+    }
+
+    scene()
+  })
+}
