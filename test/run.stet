@@ -171,17 +171,32 @@ fn flood(port: net.Port) {
   Radio(port).load(edit late, :ready)
 }
 
+// It holds an outdated copy of every tile of the largest corridor, and flies somewhere else.
+fn most_outdated(port: net.Port) {
+  var drone = drone_between((0, 7), (1, 7))
+  for x in 0..100_000 { drone.tiles[(x, 0)] = copy "stale".bytes }
+  listed = drone.tiles.keys()
+
+  radio = Radio(port)
+  timed("checking the most outdated copies", () => {
+    radio.check(edit drone, 1, Report { loads: 2, bytes: 10, discards: 100_000 })
+  })
+
+  radio.load(edit drone, :ready)
+  if drone.discards != listed or drone.order != listed.size.ceil_div(128) + 2 {
+    panic("the discards differ")
+  }
+}
+
 fn timed<E>(name: Str, check: fn() fails E) fails E {
   began = Clock.monotonic()
   check()
   Console.print("{name}: {Clock.monotonic() - began}")
 }
 
-fn main() {
+fn with_server<E>(port: net.Port, more_options: [Text], checks: fn() fails E) {
   program = Env.get("PROGRAM") else panic("PROGRAM isn't set")
-  port = settings.port("PORT") else panic("PORT isn't set")
-  io.make_folders("tiles")
-  command = exec.any_program(program, [
+  options: List<Text> = [
     "--listen",
     "127.0.0.1:{port}",
     "--tiles",
@@ -190,18 +205,30 @@ fn main() {
     "100",
     "--margin",
     "10",
-  ])
+  ]
+  command = exec.any_program(program, options + more_options)
   :started(server) = exec.start(command, exec.Start { output: :pipe, error: :inherit })
     else panic("the server didn't start")
   if Exec.stream(server, :output)?.next() is none { panic("the server didn't start") }
 
-  timed("the most drones", () => most_drones(port))
-  timed("the largest tile", () => largest_tile(port))
-  timed("a revision", () => revision(port))
-  timed("the largest corridor", () => largest_corridor(port))
-  timed("the most gaps", () => most_gaps(port))
-  timed("the most legs", () => most_legs(port))
-  timed("a flood of hellos", () => flood(port))
-
+  checks()
   if exec.stop(server, :term, 10s) is not :exited(0) { panic("the server didn't stop cleanly") }
+}
+
+fn main() {
+  port = settings.port("PORT") else panic("PORT isn't set")
+  io.make_folders("tiles")
+  with_server(port, [], () => {
+    timed("the most drones", () => most_drones(port))
+    timed("the largest tile", () => largest_tile(port))
+    timed("a revision", () => revision(port))
+    timed("the largest corridor", () => largest_corridor(port))
+    timed("the most gaps", () => most_gaps(port))
+    timed("the most legs", () => most_legs(port))
+    timed("a flood of hellos", () => flood(port))
+  })
+
+  with_server(port, ["--discard-outdated"], () => {
+    timed("the most outdated copies", () => most_outdated(port))
+  })
 }
