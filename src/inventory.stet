@@ -19,6 +19,9 @@ pub type Inventory {
     @needed.get(tile) == if @corridor.tiles.has(tile) { @held.get(tile) } else { none }
   }
   claim every spare in @spare { @held.get(spare.tile) == spare.edition }
+  claim every tile: Tile {
+    if @held.has(tile) { @corridor.tiles.has(tile) or has_spare(@spare, tile) }
+  }
   claim are_distinct(@spare)
   claim @needed_bytes + @spare_bytes == used_bytes(@held)
   claim every spare in @spare { not @corridor.tiles.has(spare.tile) }
@@ -29,6 +32,10 @@ spec fn are_distinct(spare: [Spare]) -> Bool {
   every later in 0..spare.size {
     every earlier in 0..later { spare[earlier].tile != spare[later].tile }
   }
+}
+
+spec fn has_spare(spare: [Spare], tile: Tile) -> Bool {
+  any each in spare { each.tile == tile }
 }
 
 // `held` begins with the tiles that the drone would rather lose.
@@ -137,11 +144,72 @@ pub fn Inventory.make_room(edit self, tile: Tile, size: u32) -> List<Tile> {
   discarded
 }
 
+pub spec fn is_outdated(held: Holdings, current: Editions, tile: Tile) -> Bool {
+  held.get(tile) is some(its) and current.get(tile) is some(ours) and its != ours
+}
+
 // Returns the spare tiles that are outdated, in the drone's order, and counts them as gone. A tile
 // that `current` lacks may have come from another depot, so it stays.
 pub fn Inventory.remove_outdated(edit self, current: Editions) -> List<Tile> {
+  claim identical(self, Inventory {
+    ..old self,
+    spare: @spare,
+    spare_bytes: @spare_bytes,
+    held: @held,
+  })
+
+  claim identical(@held, after_discards(old @held, result))
+
+  // **No needed tile is discarded, and no current copy.**
+  claim every gone in result {
+    every leg in @corridor.route { not needs(leg, gone, @corridor.grid) }
+  }
+
+  claim every gone in result { is_outdated(old @held, current, gone) }
+
+  // **No outdated spare is left,** and every other copy is.
+  claim every tile: Tile {
+    if is_outdated(old @held, current, tile) and not @corridor.tiles.has(tile) {
+      not @held.has(tile)
+    } else {
+      @held.get(tile) == (old @held).get(tile)
+    }
+  }
+
   var discarded = List<Tile>(), kept = List<Spare>()
   while @spare.pop() is some(spare) {
+    invariant @spare.is_prefix_of(old @spare)
+    invariant identical(@held, after_discards(old @held, discarded))
+    invariant every gone in discarded {
+      is_outdated(old @held, current, gone) and not @corridor.tiles.has(gone)
+    }
+
+    invariant every each in @spare { @held.get(each.tile) == each.edition }
+    invariant every each in kept {
+      @held.get(each.tile) == each.edition
+        and not is_outdated(@held, current, each.tile)
+        and not @corridor.tiles.has(each.tile)
+        and not has_spare(@spare, each.tile)
+    }
+
+    invariant are_distinct(kept)
+    invariant every tile: Tile {
+      @held.get(tile) == (old @held).get(tile)
+        or (not @held.has(tile) and is_outdated(old @held, current, tile))
+    }
+
+    invariant every tile: Tile {
+      if @corridor.tiles.has(tile) {
+        @held.get(tile) == (old @held).get(tile)
+      } else {
+        not @held.has(tile) or has_spare(@spare, tile) or has_spare(kept, tile)
+      }
+    }
+
+    invariant @needed_bytes + @spare_bytes == used_bytes(@held)
+    invariant @spare_bytes
+      == @spare.sum(each => each.edition.size) + kept.sum(each => each.edition.size)
+
     if current.get(spare.tile) is some(edition) and edition != spare.edition {
       @spare_bytes -= spare.edition.size
       @held = proof_only(@held.without(spare.tile))

@@ -36,6 +36,13 @@ spec fn Loading.follows(self, link: Link) -> Bool {
 }
 
 pub fn run(take link: Link, library: Library, discard_outdated: Bool) {
+  // With the option, outdated spares are discarded once, before any loading. Without it, they
+  // aren't.
+  claim Loading.discard_outdated.calls.size <= if discard_outdated { 1 } else { 0 }
+  claim before Loading.serve(_, _, _) {
+    not discard_outdated or Loading.discard_outdated returned _
+  }
+
   {
     var loading = accept_plan(edit link, library, discard_outdated) catch Refusal(reason) {
       return link.refuse(reason)
@@ -53,6 +60,7 @@ pub fn run(take link: Link, library: Library, discard_outdated: Bool) {
 // Answers checks until the drone asks for its first order.
 fn accept_plan(edit link: Link, library: Library, will_discard_outdated: Bool) -> Loading {
   claim if succeeds { result.follows(link) }
+  claim if succeeds { result.will_discard_outdated == will_discard_outdated }
 
   (given, first_check) = link.receive_plan()
   (grid, opened_at) = (link.grid, link.opened_at)
@@ -126,6 +134,28 @@ fn Loading.discard_outdated(edit self, edit link: Link, library: Library) fails 
   proved require @follows(link)
   claim if succeeds { @follows(link) }
 
+  // **No current copy is discarded here.** The look found a file that differs from each one.
+  claim before Link.discard(to, tiles) {
+    every tile in tiles {
+      any Library.edition(source, asked) returned ours {
+        source == library
+          and asked == tile
+          and to.reported.held.get(tile) is some(its)
+          and its != ours
+      }
+    }
+  }
+
+  // **No outdated spare is left,** unless the time ran out.
+  claim if succeeds {
+    @has_run_out_of_time() or every tile: Tile {
+      if link.reported.held.get(tile) is some(its) and not @inventory.corridor.tiles.has(tile) {
+        Library.edition(library, tile) returned its
+          or Library.edition(library, tile) failed io.Error(_)
+      }
+    }
+  }
+
   @will_discard_outdated = false
   current = @look_at_spares(library)
   if @has_time() { link.discard(@inventory.remove_outdated(current)) }
@@ -133,8 +163,24 @@ fn Loading.discard_outdated(edit self, edit link: Link, library: Library) fails 
 
 // Unlike a survey, it reads no more once the time is up, and a missing file is nothing to log.
 fn Loading.look_at_spares(self, library: Library) -> Editions fails NoAnswer {
+  claim if succeeds {
+    every tile, edition in result { Library.edition(library, tile) returned edition }
+  }
+
+  claim if succeeds {
+    @has_run_out_of_time() or every tile: Tile {
+      if @inventory.held.has(tile) and not @inventory.corridor.tiles.has(tile) {
+        result.has(tile) or Library.edition(library, tile) failed io.Error(_)
+      }
+    }
+  }
+
   var current: Editions = Map()
-  for spare in @inventory.spare {
+  for at, spare in @inventory.spare {
+    invariant @has_run_out_of_time() or every seen in @inventory.spare[..at] {
+      current.has(seen.tile) or Library.edition(library, seen.tile) failed io.Error(_)
+    }
+
     if @look_at(library, spare.tile) is some(edition) { current[spare.tile] = edition }
   }
 
@@ -326,6 +372,9 @@ fn Loading.load(edit self, edit link: Link, library: Library, tile: Tile, expect
   proved require @follows(link), @inventory.corridor.tiles.has(tile)
   claim if succeeds { @follows(link) }
   claim identical(@inventory.corridor, old @inventory.corridor)
+
+  // Tiles are only discarded here to make room.
+  claim before Link.discard(_, tiles) { last Inventory.make_room returned gone and tiles == gone }
 
   if not @should_load(tile, expected) { return }
   snapshot = library.read(tile) catch io.Error(problem) {

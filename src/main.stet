@@ -36,6 +36,9 @@ claim before Link.send(to, answer) inside loading.run {
 // Its claims say that a verdict is exact, and isn't given too soon.
 claim never uses Link.announce except [loading.Loading.conclude]
 
+// **A current copy is only discarded to make room,** by the claims of these two.
+claim never uses Link.discard except [loading.Loading.load, loading.Loading.discard_outdated]
+
 // These two have rules for what they send, and nothing else sends a datagram.
 claim never uses Udp except [Udp.listen, Udp.receive, Udp.reply]
 claim never uses Udp.reply except [Link.send, server.route]
