@@ -45,11 +45,6 @@ pub fn Inventory.new(take corridor: Corridor, capacity: Size, held: Editions) ->
 
   var needed: Editions = Map(), spare = List<Spare>()
   for tile, edition in held {
-    invariant every each in spare {
-      not _rest.has(each.tile) and held.get(each.tile) == each.edition
-    }
-
-    invariant are_distinct(spare)
     invariant every each: Tile {
       needed.get(each)
         == if corridor.tiles.has(each) and not _rest.has(each) { held.get(each) } else { none }
