@@ -26,14 +26,13 @@ type Rehearsal {
   }
 
 // `current` is from a survey of the whole corridor, and `given_up` has the tiles whose current
-// editions have no tries left. `spares` is from a look at the drone's other tiles, if loading would
-// begin by discarding the outdated ones.
+// editions have no tries left. `outdated` has the spares that would be discarded before any load.
 pub fn report(
   inventory: Inventory,
   current: Editions,
   given_up: Set<Tile>,
   has_time: Bool,
-  spares: Editions? = none,
+  outdated: Set<Tile> = Set(),
 ) -> Report {
   // **No bad news is hidden.** A needed tile is a gap on its leg if the server lacks it, or if the
   // drone does and there's nothing to load.
@@ -56,7 +55,7 @@ pub fn report(
   }
 
   var rehearsal = Rehearsal { inventory, current, given_up }
-  if has_time and spares is some(editions) { rehearsal.discard_outdated(editions) }
+  if has_time and not outdated.is_empty() { rehearsal.discard_outdated(outdated) }
   while has_time and rehearsal.has_more_to_load() {
     invariant identical(rehearsal.inventory.corridor, inventory.corridor)
       and identical(rehearsal.current, current)
@@ -74,8 +73,8 @@ pub fn report(
   }
 }
 
-fn Rehearsal.discard_outdated(edit self, spares: Editions) {
-  @discards += @inventory.remove_outdated(spares).size
+fn Rehearsal.discard_outdated(edit self, outdated: Set<Tile>) {
+  @discards += @inventory.remove_spares(outdated).size
 }
 
 fn Rehearsal.has_more_to_load(self) -> Bool {

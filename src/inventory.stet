@@ -4,7 +4,7 @@ import ./coverage { Edition, Editions }
 import ./geometry { Tile }
 import ./reports { Holdings, after_discards, after_load, used_bytes }
 
-pub data Spare { tile: Tile, edition: Edition }
+pub data Spare { tile: Tile, size: u32 }
 
 pub type Inventory {
   pub readonly corridor: Corridor,
@@ -18,7 +18,9 @@ pub type Inventory {
   claim every tile: Tile {
     @needed.get(tile) == if @corridor.tiles.has(tile) { @held.get(tile) } else { none }
   }
-  claim every spare in @spare { @held.get(spare.tile) == spare.edition }
+  claim every spare in @spare {
+    @held.get(spare.tile) is some(edition) and edition.size == spare.size
+  }
   claim every tile: Tile {
     if @held.has(tile) { @corridor.tiles.has(tile) or has_spare(@spare, tile) }
   }
@@ -26,7 +28,7 @@ pub type Inventory {
   claim @needed_bytes + @spare_bytes == used_bytes(@held)
   claim every spare in @spare { not @corridor.tiles.has(spare.tile) }
   claim @needed_bytes == @needed.values().sum(edition => edition.size)
-  claim @spare_bytes == @spare.sum(spare => spare.edition.size)
+  claim @spare_bytes == @spare.sum(spare => spare.size)
 
 spec fn are_distinct(spare: [Spare]) -> Bool {
   every later in 0..spare.size {
@@ -45,26 +47,31 @@ pub fn Inventory.new(take corridor: Corridor, capacity: Size, held: Editions) ->
 
   var needed: Editions = Map(), spare = List<Spare>()
   for tile, edition in held {
+    invariant every each in spare {
+      not _rest.has(each.tile) and held.get(each.tile) is some(its) and its.size == each.size
+    }
+
+    invariant are_distinct(spare)
     invariant every each: Tile {
       needed.get(each)
         == if corridor.tiles.has(each) and not _rest.has(each) { held.get(each) } else { none }
     }
 
     invariant needed.values().sum(each => each.size)
-        + spare.sum(each => each.edition.size)
+        + spare.sum(each => each.size)
         + used_bytes(_rest)
       == used_bytes(SpecMap.of(held))
 
     if corridor.tiles.has(tile) {
       needed[tile] = edition
     } else {
-      spare.push(Spare { tile, edition })
+      spare.push(Spare { tile, size: edition.size })
     }
   }
 
   spare.reverse()
   needed_bytes = needed.values().sum(edition => Int(edition.size))
-  spare_bytes = spare.sum(each => Int(each.edition.size))
+  spare_bytes = spare.sum(each => Int(each.size))
   Inventory {
     corridor,
     capacity,
@@ -83,7 +90,7 @@ pub spec fn Inventory.needed_with(self, tile: Tile, size: Int) -> Int {
 }
 
 pub spec fn Inventory.has_room(self, tile: Tile, size: Int) -> Bool {
-  @needed_with(tile, size) + @spare.sum(spare => spare.edition.size) <= @capacity
+  @needed_with(tile, size) + @spare.sum(spare => spare.size) <= @capacity
 }
 
 // Whether it would fit once all the spare tiles had gone.
@@ -131,7 +138,7 @@ pub fn Inventory.make_room(edit self, tile: Tile, size: u32) -> List<Tile> {
   var discarded = List<Tile>()
   while @room_for(tile) < size {
     spare = @spare.pop() else panic("it fits without the spare tiles")
-    @spare_bytes -= spare.edition.size
+    @spare_bytes -= spare.size
     @held = proof_only(@held.without(spare.tile))
     discarded.push(spare.tile)
   }
@@ -139,13 +146,8 @@ pub fn Inventory.make_room(edit self, tile: Tile, size: u32) -> List<Tile> {
   discarded
 }
 
-pub spec fn is_outdated(held: Holdings, current: Editions, tile: Tile) -> Bool {
-  held.get(tile) is some(its) and current.get(tile) is some(ours) and its != ours
-}
-
-// Returns the spare tiles that are outdated, in the drone's order, and counts them as gone. A tile
-// that `current` lacks may have come from another depot, so it stays.
-pub fn Inventory.remove_outdated(edit self, current: Editions) -> List<Tile> {
+// Returns the spare tiles that are among these, in the drone's order, and counts them as gone.
+pub fn Inventory.remove_spares(edit self, tiles: Set<Tile>) -> List<Tile> {
   claim identical(self, Inventory {
     ..old self,
     spare: @spare,
@@ -155,34 +157,33 @@ pub fn Inventory.remove_outdated(edit self, current: Editions) -> List<Tile> {
 
   claim identical(@held, after_discards(old @held, result))
 
-  // **No needed tile is discarded, and no current copy.**
+  // **No needed tile is discarded,** even if it's among them.
   claim every gone in result {
     every leg in @corridor.route { not needs(leg, gone, @corridor.grid) }
   }
 
-  claim every gone in result { is_outdated(old @held, current, gone) }
-
-  // **No outdated spare is left,** and every other copy is.
+  // The rest of them all go, and nothing else does.
+  claim every gone in result { tiles.has(gone) }
   claim every tile: Tile {
-    if is_outdated(old @held, current, tile) and not @corridor.tiles.has(tile) {
-      not @held.has(tile)
-    } else {
-      @held.get(tile) == (old @held).get(tile)
-    }
+    @held.get(tile)
+      == if tiles.has(tile) and not @corridor.tiles.has(tile) {
+        none
+      } else {
+        (old @held).get(tile)
+      }
   }
 
   var discarded = List<Tile>(), kept = List<Spare>()
   while @spare.pop() is some(spare) {
     invariant @spare.is_prefix_of(old @spare)
     invariant identical(@held, after_discards(old @held, discarded))
-    invariant every gone in discarded {
-      is_outdated(old @held, current, gone) and not @corridor.tiles.has(gone)
-    }
+    invariant every gone in discarded { tiles.has(gone) and not @corridor.tiles.has(gone) }
+    invariant every each in @spare { @held.get(each.tile) is some(its) and its.size == each.size }
 
-    invariant every each in @spare { @held.get(each.tile) == each.edition }
     invariant every each in kept {
-      @held.get(each.tile) == each.edition
-        and not is_outdated(@held, current, each.tile)
+      @held.get(each.tile) is some(its)
+        and its.size == each.size
+        and not tiles.has(each.tile)
         and not @corridor.tiles.has(each.tile)
         and not has_spare(@spare, each.tile)
     }
@@ -190,23 +191,20 @@ pub fn Inventory.remove_outdated(edit self, current: Editions) -> List<Tile> {
     invariant are_distinct(kept)
     invariant every tile: Tile {
       @held.get(tile) == (old @held).get(tile)
-        or (not @held.has(tile) and is_outdated(old @held, current, tile))
+        or (not @held.has(tile) and tiles.has(tile) and not @corridor.tiles.has(tile))
     }
 
     invariant every tile: Tile {
-      if @corridor.tiles.has(tile) {
-        @held.get(tile) == (old @held).get(tile)
-      } else {
-        not @held.has(tile) or has_spare(@spare, tile) or has_spare(kept, tile)
+      if @held.has(tile) {
+        @corridor.tiles.has(tile) or has_spare(@spare, tile) or has_spare(kept, tile)
       }
     }
 
     invariant @needed_bytes + @spare_bytes == used_bytes(@held)
-    invariant @spare_bytes
-      == @spare.sum(each => each.edition.size) + kept.sum(each => each.edition.size)
+    invariant @spare_bytes == @spare.sum(each => each.size) + kept.sum(each => each.size)
 
-    if current.get(spare.tile) is some(edition) and edition != spare.edition {
-      @spare_bytes -= spare.edition.size
+    if tiles.has(spare.tile) {
+      @spare_bytes -= spare.size
       @held = proof_only(@held.without(spare.tile))
       discarded.push(spare.tile)
     } else {

@@ -33,26 +33,16 @@ test "room follows what the drone says that it stored" {
   expect inventory.could_fit(tile(1), 10) and not inventory.could_fit(tile(1), 11)
 }
 
-test "a spare is outdated if the server's copy differs in size or hash, and not if it has none" {
+test "spares are removed in the drone's order, and a needed tile never is" {
   var inventory = drone_with(50)
-  current = Map.of_pairs([(tile(9), edition(11)), (tile(7), edition(10, revision: 2))])
-  if each(true, false) {
-    expect inventory.remove_outdated(Map.of_pairs([(tile(8), edition(10))])).is_empty()
-  }
-
-  expect inventory.remove_outdated(current) == [tile(7), tile(9)]
+  expect inventory.remove_spares(Set.of([tile(9), tile(0), tile(7)])) == [tile(7), tile(9)]
   expect inventory.spare.map(spare => spare.tile) == [tile(8)]
-}
-
-test "an outdated copy of a needed tile isn't removed" {
-  var inventory = drone_with(50)
-  expect inventory.remove_outdated(editions([1, 1])).is_empty()
   expect inventory.needed.get(tile(0)) == edition(10)
 }
 
-test "an outdated spare's room is free, and the other spares still go in the drone's order" {
+test "a removed spare's room is free, and the other spares still go in the drone's order" {
   var inventory = drone_with(40)
-  expect inventory.remove_outdated(Map.of_pairs([(tile(8), edition(1))])) == [tile(8)]
+  expect inventory.remove_spares(Set.of([tile(8)])) == [tile(8)]
   expect inventory.make_room(tile(1), 10).is_empty()
   expect inventory.make_room(tile(1), 30) == [tile(7), tile(9)]
 }

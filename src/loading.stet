@@ -23,7 +23,7 @@ data Attempts { edition: Edition, count: Int }
 type Loading {
   inventory: Inventory,
   deadline: MonotonicTime,
-  will_discard_outdated: Bool,  // with that option, until the first DONE 0
+  listed: Editions?,  // what the plan lists as held, while its outdated spares have yet to go
   attempts: Map<Tile, Attempts> = Map(),
 }
 
@@ -48,7 +48,10 @@ pub fn run(take link: Link, library: Library, discard_outdated: Bool) {
       return link.refuse(reason)
     }
 
-    if loading.will_discard_outdated { loading.discard_outdated(edit link, library) }
+    if loading.listed.take() is some(listed) {
+      loading.discard_outdated(edit link, library, listed)
+    }
+
     loading.serve(edit link, library)
   } catch e {
     match e {
@@ -58,9 +61,15 @@ pub fn run(take link: Link, library: Library, discard_outdated: Bool) {
 }
 
 // Answers checks until the drone asks for its first order.
-fn accept_plan(edit link: Link, library: Library, will_discard_outdated: Bool) -> Loading {
+fn accept_plan(edit link: Link, library: Library, discard_outdated: Bool) -> Loading {
   claim if succeeds { result.follows(link) }
-  claim if succeeds { result.will_discard_outdated == will_discard_outdated }
+  claim if succeeds {
+    if result.listed is some(listed) {
+      discard_outdated and identical(link.reported.held, SpecMap.of(listed))
+    } else {
+      not discard_outdated
+    }
+  }
 
   (given, first_check) = link.receive_plan()
   (grid, opened_at) = (link.grid, link.opened_at)
@@ -69,7 +78,7 @@ fn accept_plan(edit link: Link, library: Library, will_discard_outdated: Bool) -
     Loading {
       inventory: Inventory(corridor, given.capacity, given.held),
       deadline: opened_at + given.pad_time,
-      will_discard_outdated,
+      listed: if discard_outdated { given.held } else { none },
     }
   }) else fail NoAnswer {}
 
@@ -121,17 +130,18 @@ fn Loading.make_report(self, library: Library) -> Report fails NoAnswer {
     any forecast.report returned made { identical(result, made) }
   }
 
-  spares: Editions? = if @will_discard_outdated { @look_at_spares(library) } else { none }
+  outdated = if @listed is some(listed) { @find_outdated(library, listed) } else { Set<Tile>() }
   current = library.survey(@inventory.corridor.tiles)
   given_up = Set.of(current.keys().filter(tile => @has_given_up(tile, current[tile])))
   has_time = @has_time()
-  cores.compute(() => forecast.report(@inventory, current, given_up, has_time, spares))
+  cores.compute(() => forecast.report(@inventory, current, given_up, has_time, outdated))
     else fail NoAnswer {}
 }
 
 // An outdated copy of a needed tile stays until loading replaces it, so this is only about spares.
-fn Loading.discard_outdated(edit self, edit link: Link, library: Library) fails Ended | NoAnswer {
-  proved require @follows(link)
+fn Loading.discard_outdated(edit self, edit link: Link, library: Library, listed: Editions)
+    fails Ended | NoAnswer {
+  proved require @follows(link), identical(link.reported.held, SpecMap.of(listed))
   claim if succeeds { @follows(link) }
 
   // **No current copy is discarded here.** The look found a file that differs from each one.
@@ -150,41 +160,52 @@ fn Loading.discard_outdated(edit self, edit link: Link, library: Library) fails 
   claim if succeeds {
     @has_run_out_of_time() or every tile: Tile {
       if link.reported.held.get(tile) is some(its) and not @inventory.corridor.tiles.has(tile) {
-        Library.edition(library, tile) returned its
-          or Library.edition(library, tile) failed io.Error(_)
+        has_passed_look(library, tile, its)
       }
     }
   }
 
-  @will_discard_outdated = false
-  current = @look_at_spares(library)
-  if @has_time() { link.discard(@inventory.remove_outdated(current)) }
+  outdated = @find_outdated(library, listed)
+  if @has_time() { link.discard(@inventory.remove_spares(outdated)) }
 }
 
-// Unlike a survey, it reads no more once the time is up, and a missing file is nothing to log.
-fn Loading.look_at_spares(self, library: Library) -> Editions fails NoAnswer {
+// A spare of which the server has no current copy may have come from another depot, so it isn't
+// outdated, and is nothing to log. Once the time is up, no more files are read.
+fn Loading.find_outdated(self, library: Library, listed: Editions) -> Set<Tile> fails NoAnswer {
   claim if succeeds {
-    every tile, edition in result { Library.edition(library, tile) returned edition }
-  }
-
-  claim if succeeds {
-    @has_run_out_of_time() or every tile: Tile {
-      if @inventory.held.has(tile) and not @inventory.corridor.tiles.has(tile) {
-        result.has(tile) or Library.edition(library, tile) failed io.Error(_)
+    every tile in result {
+      any Library.edition(source, asked) returned ours {
+        source == library and asked == tile and listed.get(tile) is some(its) and its != ours
       }
     }
   }
 
-  var current: Editions = Map()
-  for at, spare in @inventory.spare {
-    invariant @has_run_out_of_time() or every seen in @inventory.spare[..at] {
-      current.has(seen.tile) or Library.edition(library, seen.tile) failed io.Error(_)
+  claim if succeeds {
+    @has_run_out_of_time() or every tile, its in listed {
+      @inventory.corridor.tiles.has(tile) or result.has(tile) or has_passed_look(library, tile, its)
     }
-
-    if @look_at(library, spare.tile) is some(edition) { current[spare.tile] = edition }
   }
 
-  current
+  var outdated = Set<Tile>()
+  for tile, its in listed {
+    invariant @has_run_out_of_time() or every seen, edition in listed {
+      _rest.has(seen)
+        or @inventory.corridor.tiles.has(seen)
+        or outdated.has(seen)
+        or has_passed_look(library, seen, edition)
+    }
+
+    if @inventory.corridor.tiles.has(tile) { continue }
+    if @look_at(library, tile) is some(ours) and ours != its { outdated.add(tile) }
+  }
+
+  outdated
+}
+
+// Whether a look found this same edition in the tile's file, or found no current copy.
+spec fn has_passed_look(library: Library, tile: Tile, edition: Edition) -> Bool {
+  Library.edition(library, tile) returned edition
+    or Library.edition(library, tile) failed io.Error(_)
 }
 
 fn Loading.serve(edit self, edit link: Link, library: Library) fails Ended | NoAnswer {
