@@ -47,11 +47,12 @@ pub fn Inventory.new(take corridor: Corridor, capacity: Size, held: Editions) ->
 
   var needed: Editions = Map(), spare = List<Spare>()
   for tile, edition in held {
+    // Each spare is a tile that has been passed, so the next one is new.
     invariant every each in spare {
       not _rest.has(each.tile) and held.get(each.tile) is some(its) and its.size == each.size
     }
 
-    invariant are_distinct(spare)
+    invariant are_distinct(spare)  // so discarding one leaves the others held
     invariant every each: Tile {
       needed.get(each)
         == if corridor.tiles.has(each) and not _rest.has(each) { held.get(each) } else { none }

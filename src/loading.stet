@@ -82,6 +82,8 @@ fn accept_plan(edit link: Link, library: Library, discard_outdated: Bool) -> Loa
     }
   }) else fail NoAnswer {}
 
+  // Saying this first keeps the loop's proof quick.
+  prove identical(loading.inventory.held, link.reported.held)
   var next = first_check
   while next is some(check) {
     invariant loading.follows(link)
