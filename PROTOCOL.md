@@ -64,6 +64,10 @@ the next order, numbered from 1, or with the verdict. Each of these begins with 
 A drone carries out a DISCARD or a LOAD only if its number is one more than the last. It ignores any
 other answer whose number isn't that of its latest order.
 
+A server that runs with `--discard-outdated` begins with DISCARDs of the outdated copies that the
+route doesn't need, even if there's room, and no LOAD need follow them. A report that's made before
+DONE 0 counts them. If the drone holds many tiles, that DONE or CHECK can take seconds to answer.
+
 To load a tile, it sends ACK, and gets the fragments that it lacks of the 32 from `first`. It collects
 them in working memory, and when they match the edition, writes them over any old copy. It then reads
 the tile back from its storage, and puts that edition in its DONE. After TIME_UP, or whenever it gives
