@@ -396,8 +396,15 @@ fn Loading.load(edit self, edit link: Link, library: Library, tile: Tile, expect
   claim if succeeds { @follows(link) }
   claim identical(@inventory.corridor, old @inventory.corridor)
 
-  // Tiles are only discarded here to make room.
-  claim before Link.discard(_, tiles) { last Inventory.make_room returned gone and tiles == gone }
+  // Tiles are only discarded here to make room for this one, at the size that was read.
+  claim before Link.discard(_, tiles) {
+    last Library.read(_, asked) returned found
+      and last Inventory.make_room(_, wanted, size) returned gone
+      and asked == tile
+      and wanted == tile
+      and size == found.edition.size
+      and tiles == gone
+  }
 
   if not @should_load(tile, expected) { return }
   snapshot = library.read(tile) catch io.Error(problem) {
