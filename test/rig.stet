@@ -5,9 +5,9 @@ import net
 import tasks
 import ../src/drone { Drone, Leg, Outcome, Report, Xy }
 
-pub fn publish(tile: Xy, contents: [u8]) {
-  io.save("tiles/{tile.0}_{tile.1}.tile", contents, durable: false)
-}
+pub fn path(tile: Xy) -> Path { "tiles/{tile.0}_{tile.1}.tile" }
+
+pub fn publish(tile: Xy, contents: [u8]) { io.save(path(tile), contents, durable: false) }
 
 pub fn center(tile: Xy) -> Xy { (tile.0 * 100 + 50, tile.1 * 100 + 50) }
 
@@ -77,7 +77,13 @@ pub fn timed<E>(name: Str, check: fn() fails E) fails E {
   Console.print("{name}: {Clock.monotonic() - began}")
 }
 
-pub fn with_server<E>(port: net.Port, more_options: [Text], checks: fn() fails E) {
+// `memory` is for STET_MEMORY.
+pub fn with_server<E>(
+  port: net.Port,
+  more_options: [Text] = [],
+  memory: Str? = none,
+  checks: fn() fails E,
+) {
   program = Env.get("PROGRAM") else panic("PROGRAM isn't set")
   options: List<Text> = [
     "--listen",
@@ -90,8 +96,9 @@ pub fn with_server<E>(port: net.Port, more_options: [Text], checks: fn() fails E
     "10",
   ]
   command = exec.any_program(program, options + more_options)
-  :started(server) = exec.start(command, exec.Start { output: :pipe, error: :inherit })
-    else panic("the server didn't start")
+  var start = exec.Start { output: :pipe, error: :inherit }
+  if memory is some(value) { start.env.push(exec.Variable { name: "STET_MEMORY", value }) }
+  :started(server) = exec.start(command, start) else panic("the server didn't start")
   if Exec.stream(server, :output)?.next() is none { panic("the server didn't start") }
 
   checks()

@@ -1,0 +1,48 @@
+// Runs the built server under a memory limit, with more tiles than it could remember.
+import file_details
+import io
+import net
+import settings
+import tasks
+import ../src/drone { Drone }
+import ./rig { Radio, drone_between, path, publish, timed, with_server }
+
+const rows = 500
+const columns = 1000
+
+fn publish_map() {
+  io.make_folders("tiles")
+  for y in 0..rows {
+    publish((0, y), "a")
+    for x in 1..columns { file_details.make_hard_link(path((0, y)), path((x, y))) }
+  }
+
+  _ = tasks.sleep(4s)  // The server remembers the hashes of files that are this old.
+}
+
+// It flies along this row, and holds the first revision of each of its tiles.
+fn drone_on(y: Int) -> Drone {
+  tiles = Map.of_pairs(List.filled_by(columns, x => ((x, y), copy "a".bytes)))
+  Drone { ..drone_between((0, y), (columns - 1, y)), pad_seconds: 300, tiles }
+}
+
+fn fly_row(port: net.Port, y: Int) {
+  var drone = drone_on(y)
+  Radio(port).load(edit drone, :ready)
+  if drone.order != 0 { panic("the drone on row {y} was given an order") }
+}
+
+fn whole_map(port: net.Port) {
+  for y in 0..rows { fly_row(port, y) }
+
+  publish((0, 0), "b")
+  var drone = drone_on(0)
+  Radio(port).load(edit drone, :ready)
+  if drone.loads != [(0, 0)] { panic("the loads differ") }
+}
+
+fn main() {
+  port = settings.port("PORT") else panic("PORT isn't set")
+  timed("publishing the map", publish_map)
+  with_server(port, memory: "64M", () => timed("the whole map", () => whole_map(port)))
+}
