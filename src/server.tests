@@ -1,4 +1,5 @@
 // How the server starts and stops, and how it opens and ends sessions.
+import runtime
 import server/scenarios { checkpoint, run_command, send_sigterm, wait }
 import ./drone { Drone, Outcome, with_checksum }
 import ./scene { ask, drone_through, finish, outcome_for, run_until, stall, with_tiles }
@@ -197,5 +198,16 @@ test "a shutdown doesn't wait for a session" {
     since = checkpoint()
     send_sigterm()
     expect since.exit_codes() == [0] and checkpoint().at - since.at < 1000
+  })
+}
+
+test "a server that has no memory for a new session exits with code 1, though a session is open" {
+  with_tiles([], () => {
+    _ = waiting_drone("drone")
+    since = checkpoint()
+    runtime.simulate_memory_shortage(true)
+    _ = ask("late", loaded_drone().request())
+    wait(1s)
+    expect since.exit_codes() == [1] and since.was_logged("out of memory")
   })
 }

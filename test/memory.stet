@@ -1,4 +1,4 @@
-// Runs the built server under a memory limit, with more tiles than it could remember.
+// Runs the built server under a memory limit, with more tiles and hellos than it could remember.
 import file_details
 import io
 import net
@@ -41,8 +41,32 @@ fn whole_map(port: net.Port) {
   if drone.loads != [(0, 0)] { panic("the loads differ") }
 }
 
+fn greet(radio: Radio) {
+  radio.send(drone_between((0, 0), (0, 0)).request())
+  for _ in 0..25 {
+    if radio.receive() is not none { return }
+  }
+
+  panic("a hello got no answer")
+}
+
+// Tiles and hellos are all that the server remembers once a session has ended. It's given more of
+// each than 16 MB could hold, and then has to load a tile that takes much of that.
+fn crowd(port: net.Port) {
+  radio = Radio(port)
+  for y in 1..=128 {
+    fly_row(port, y)
+    for _ in 0..1000 { greet(radio) }
+  }
+
+  publish((0, -1), List.filled(6 << 20, u8(1)))
+  var drone = drone_between((0, -1), (0, -1))
+  Radio(port).load(edit drone, :ready)
+}
+
 fn main() {
   port = settings.port("PORT") else panic("PORT isn't set")
   timed("publishing the map", publish_map)
+  with_server(port, memory: "16M", () => timed("the smallest limit", () => crowd(port)))
   with_server(port, memory: "64M", () => timed("the whole map", () => whole_map(port)))
 }
