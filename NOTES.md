@@ -24,7 +24,8 @@
     outdated at the look after its first DONE 0. A needed tile that's since been changed back to the
     drone's copy is current again, and stays by rule 5.
 11. A current copy is only ever discarded to make room.
-12. A lost, damaged, repeated, late or stranger's datagram never breaks any of these.
+12. The number of tiles that the server has seen never stops it from answering.
+13. A lost, damaged, repeated, late or stranger's datagram never breaks any of these.
 
 ## Other rules
 ### Routes, tiles and limits
@@ -44,6 +45,9 @@
   every drone out.
 - Each session holds the tile that it's sending, so 256 drones with 16 MiB tiles take 4.2 GB. Under
   a smaller limit, sessions that don't fit end, and their drones have to begin again.
+- All hashes are forgotten when a tile that has to be read wouldn't fit in memory beside them.
+- A token that hasn't been used is forgotten after 65,536 later ones. Under a memory limit of less
+  than 60 MB, that's about 1,000 for each MB.
 
 ### Loading
 - Tiles are loaded leg by leg, so a drone that's short of time or room gets its earliest legs first.

@@ -4,13 +4,13 @@ import cores
 import file_details
 import io
 import sha256
-import shared_state { SharedState, Table, Visitor }
 import system { FileTime }
 import tasks
-import unix
+import server/config
 import server/slots
 import ./coverage { Edition, Editions }
 import ./geometry { Tile }
+import ./hashes { Hashes, Stamp }
 
 pub const max_tile_size = 16 << 20
 const max_reads = 20
@@ -19,28 +19,6 @@ const max_reads = 20
 // needn't alter the file's stamp. So a hash isn't remembered until its file has been left alone for
 // longer.
 const settling_time = 3s
-
-// Unlike `modified`, `changed` can't be set back by a tool such as `cp -p`.
-data Stamp { device: Int, inode: Int, size: Int, modified: FileTime, changed: FileTime }
-
-fn Stamp.of(file: unix.Metadata) -> Stamp {
-  Stamp {
-    device: file.device,
-    inode: file.inode,
-    size: file.size,
-    modified: file.modified,
-    changed: file.changed,
-  }
-}
-
-// The hashes of the files that have been read, which all sessions share.
-pub type Known { tiles: Table<Tile, (Stamp, Edition)> = Table() }
-
-fn Known.visit_tables(edit self, edit visitor: Visitor) { @tiles.visit(edit visitor) }
-
-pub shared port Hashes = SharedState<Known>
-
-pub fn no_hashes() -> SharedState<Known> { shared_state.new(Known {}, Known.visit_tables) }
 
 pub data Library { folder: Path }
 
@@ -75,8 +53,8 @@ pub fn Library.survey(self, tiles: Set<Tile>) -> Editions fails NoAnswer {
   current
 }
 
-// Only reads the file if it has changed. Sessions that ask at once take turns, so that the first
-// one's hash serves them all.
+// Only reads the file if it has changed, or its hash has been forgotten. Sessions that ask at once
+// take turns, so that the first one's hash serves them all.
 pub fn Library.edition(self, tile: Tile) -> Edition fails io.Error | NoAnswer {
   if not tasks.yield_now() { fail NoAnswer {} }
   if @remembered(tile) is some(edition) { return edition }
@@ -100,12 +78,10 @@ pub fn Library.size(self, tile: Tile) -> u32 fails io.Error | NoAnswer {
   u32(size)
 }
 
-// Returns none unless the file is just as it was when it was last read.
 fn Library.remembered(self, tile: Tile) -> Edition? fails io.Error {
   path = @path(tile)
   stamp = Stamp.of(file_details.metadata(path, true) else fail io.error(path, :missing))
-  (seen, edition) = try shared_state.read(Hashes, known => copy known.tiles.get(tile))
-  if seen == stamp { edition } else { none }
+  Hashes.find(tile, stamp)
 }
 
 // A file that changes as it's read has been revised, and isn't missing, so this reads it again.
@@ -127,6 +103,10 @@ fn Library.read_once(self, tile: Tile) -> Snapshot fails io.Error | NoAnswer {
   opened_at = Clock.now()
   file = file_details.open_regular_file(@path(tile))
   stamp = Stamp.of(file_details.metadata_of(file))
+
+  // Hashes can be worked out again, so they give way to a tile that wouldn't fit beside them.
+  if not config.has_memory_for_growth(min(stamp.size, max_tile_size)) { Hashes.forget_all() }
+
   bytes = file.fail_if_changed(() => file.read_all(max_tile_size)) catch problem {
     if tasks.is_canceled() { fail NoAnswer {} }  // That says nothing about the file.
     fail problem
@@ -138,7 +118,7 @@ fn Library.read_once(self, tile: Tile) -> Snapshot fails io.Error | NoAnswer {
   hash = cores.compute(() => sha256.sha256(bytes)) else fail NoAnswer {}
   edition = Edition { size: u32(bytes.size), sha256: hash }
   if stamp.changed < FileTime.of(opened_at - settling_time) {
-    shared_state.change(Hashes, (known, _) => known.tiles.put(tile, (stamp, edition)))
+    Hashes.remember(tile, stamp, edition)
   }
 
   Snapshot { edition, bytes }

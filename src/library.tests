@@ -1,7 +1,9 @@
 import system { FakeDisk, FakeLog }
 import ./samples { tile }
 
-with Fs, Disk, FileInfo, FileControl = FakeDisk.new(), Hashes = no_hashes(), Log = FakeLog {}
+with Fs, Disk, FileInfo, FileControl = FakeDisk.new(),
+  Hashes = hashes.new(1 << 20),
+  Log = FakeLog {}
 
 fn library() -> Library { Library { folder: "tiles" } }
 

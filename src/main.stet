@@ -5,11 +5,13 @@
 import cli
 import io
 import net
+import runtime
 import serving
 import tasks
 import ./coverage
 import ./geometry { Grid, Margin, TileSize }
-import ./library { Hashes, Library }
+import ./hashes { Hashes }
+import ./library { Library }
 import ./link { Link }
 import ./loading
 import ./server
@@ -56,7 +58,11 @@ fn main() -> u8 {
   }
 
   Console.line("listening on {options.listen}")
-  with Sessions = sessions.new(), Hashes = library.no_hashes() {
+
+  // What outlasts a session gets a share of the memory, so that the rest is always there for
+  // drones.
+  memory = runtime.read(:memory_limit) else Int.max_value()
+  with Sessions = sessions.new(max_bytes: memory / 6), Hashes = hashes.new(max_bytes: memory / 5) {
     was_told_to_stop = tasks.cancel_when(
       () => server.serve(socket, tiles, grid, options.discard_outdated),
       () => { _ = Signal.wait_for_term() },

@@ -1,7 +1,9 @@
 // Receives every datagram on the server's one socket, and gives each session a task of its own.
+import io
 import net
 import shared_state
 import tasks
+import server/config
 import ./geometry { Grid }
 import ./library { Library }
 import ./link { Link }
@@ -27,12 +29,19 @@ fn next_session(socket: net.Socket, grid: Grid) -> tasks.Next<Link> {
     match Udp.receive(socket, edit datagram, wire.max_datagram_size) {
       :ok(_, sender) => {
         envelope = wire.parse(datagram) else continue
+        quit_if_out_of_memory()
         if route(socket, sender, envelope, grid) is some(link) { return :ok(link) }
       }
       :refused | :timed_out => return :not_yet
       :closed | :canceled | :malformed => return :done
     }
   }
+}
+
+// What sessions use doesn't count here, so waiting wouldn't help. A little more, and every hello
+// would panic, in a process that stayed up and that nothing would restart.
+fn quit_if_out_of_memory() {
+  if not config.has_memory_for_growth() { tasks.quit(io.report(1, "corridor: out of memory")) }
 }
 
 // The sender may be forged here, so no answer is larger than its request.

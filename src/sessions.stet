@@ -8,6 +8,7 @@ import tasks
 import ./wire { Envelope, Refusal, Request, Token }
 
 const max_invitations = 65_536
+const bytes_per_invitation = 160  // roughly
 const max_sessions = 256
 const max_sessions_per_address = 64
 
@@ -20,6 +21,7 @@ pub shared port Sessions = SharedState<State>
 data Session { drone: net.Peer, inbox: List<Request> }
 
 pub type State {
+  invitation_limit: Int,
   invited: Table<Token, net.Peer> = Table(),
   oldest_first: KeyQueue<Token> = KeyQueue(),  // the keys of `invited`
   open: Table<Token, Session> = Table(),
@@ -31,13 +33,17 @@ fn State.visit_tables(edit self, edit visitor: Visitor) {
   @open.visit(edit visitor)
 }
 
-pub fn new() -> SharedState<State> { shared_state.new(State {}, State.visit_tables) }
+// `max_bytes` is for the invitations.
+pub fn new(max_bytes: Int) -> SharedState<State> {
+  invitation_limit = min(max_invitations, max_bytes / bytes_per_invitation)
+  shared_state.new(State { invitation_limit }, State.visit_tables)
+}
 
 // A flood of hellos pushes out old invitations, and takes no more memory.
 pub fn State.invite(edit self, token: Token, drone: net.Peer) {
   claim identical(@open, old @open)
 
-  if @invited.size() >= max_invitations and @oldest_first.pop_front() is some(oldest) {
+  if @invited.size() >= @invitation_limit and @oldest_first.pop_front() is some(oldest) {
     @invited.remove(oldest)
   }
 
