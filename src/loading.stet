@@ -369,6 +369,14 @@ spec fn Loading.has_run_out_of_time(self) -> Bool {
   any Clock.monotonic returned now { now >= @deadline }
 }
 
+// Whether the clock has said so, since the latest wait for the drone or for a tile's contents.
+spec fn is_still_before(deadline: MonotonicTime) -> Bool {
+  last Clock.monotonic returned now
+    and now < deadline
+    and after Link.receive returned _ { Clock.monotonic returned _ }
+    and after Library.read returned _ { Clock.monotonic returned _ }
+}
+
 fn Loading.should_load(self, tile: Tile, edition: Edition) -> Bool {
   @inventory.needed.get(tile) != edition
     and @inventory.could_fit(tile, edition.size)
@@ -405,6 +413,10 @@ fn Loading.load(edit self, edit link: Link, library: Library, tile: Tile, expect
       and size == found.edition.size
       and tiles == gone
   }
+
+  // **Once the pad time is up, no new order loads a tile or makes room for one.**
+  claim before Link.discard_batch(_, _) { is_still_before(old @deadline) }
+  claim before Link.load(_, _, _, _) { is_still_before(old @deadline) }
 
   if not @should_load(tile, expected) { return }
   snapshot = library.read(tile) catch io.Error(problem) {
