@@ -25,7 +25,8 @@
     drone's copy is current again, and stays by rule 5.
 11. A current copy is only ever discarded to make room.
 12. The number of tiles that the server has seen never stops it from answering.
-13. A lost, damaged, repeated, late or stranger's datagram never breaks any of these.
+13. Once the pad time is up, no new order loads a tile or discards a current copy.
+14. A lost, damaged, repeated, late or stranger's datagram never breaks any of these.
 
 ## Other rules
 ### Routes, tiles and limits
@@ -61,6 +62,9 @@
   a slow drone discards as many spares as a quick one, whether or not it has asked for a report.
 - Spare tiles are discarded when room is needed, in the order that the drone listed them. Only
   `--discard-outdated` discards any sooner.
+- If the pad time runs out while room is being made, the spares that weren't named yet are still held,
+  and the LOAD that's never given uses no try. An order that's been given is still repeated if it's
+  lost, and its DONE gets the verdict.
 - An outdated copy of a needed tile is never discarded. It stays until its replacement has arrived.
 - One revision of a tile is tried three times in a session, and then its legs are uncovered. A new
   revision gets three tries of its own.

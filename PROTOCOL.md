@@ -64,6 +64,9 @@ the next order, numbered from 1, or with the verdict. Each of these begins with 
 A drone carries out a DISCARD or a LOAD only if its number is one more than the last. It ignores any
 other answer whose number isn't that of its latest order.
 
+Once the pad time is up, there's no new LOAD, and no new DISCARD to make room, so the verdict may
+follow a DISCARD. An order that was given before then is still repeated if it's lost.
+
 A server that runs with `--discard-outdated` begins with DISCARDs of the outdated copies that the
 route doesn't need, even if there's room, and no LOAD need follow them. A report that's made before
 DONE 0 counts them. If the drone holds many tiles, that DONE or CHECK can take seconds to answer.

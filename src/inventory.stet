@@ -109,8 +109,14 @@ pub fn Inventory.size_of(self, tile: Tile) -> u32 {
   if @needed.get(tile) is some(edition) { edition.size } else { 0 }
 }
 
-// Returns the tiles that the drone has to discard, and counts them as gone.
-pub fn Inventory.make_room(edit self, tile: Tile, size: u32) -> List<Tile> {
+// Returns the tiles that the drone has to discard, or the first `max_count` of them, and counts
+// those as gone.
+pub fn Inventory.make_room(
+  edit self,
+  tile: Tile,
+  size: u32,
+  max_count: Size = Size.largest(),
+) -> List<Tile> {
   proved require @corridor.tiles.has(tile), @could_fit(tile, size)
   claim identical(self, Inventory {
     ..old self,
@@ -126,10 +132,13 @@ pub fn Inventory.make_room(edit self, tile: Tile, size: u32) -> List<Tile> {
     every leg in @corridor.route { not needs(leg, gone, @corridor.grid) }
   }
 
-  // **There's room,** and every tile that's counted as gone is in the result.
-  claim @has_room(tile, size)
+  // **There's room,** unless the result is full, and every tile that's counted as gone is in it.
+  claim result.size <= max_count
+  claim if result.size < max_count { @has_room(tile, size) }
   claim every edition: Edition {
-    if edition.size == size { used_bytes(after_load(@held, tile, edition)) <= @capacity }
+    if result.size < max_count and edition.size == size {
+      used_bytes(after_load(@held, tile, edition)) <= @capacity
+    }
   }
 
   claim @spare.size + result.size == old @spare.size and @spare.is_prefix_of(old @spare)
@@ -137,7 +146,7 @@ pub fn Inventory.make_room(edit self, tile: Tile, size: u32) -> List<Tile> {
   claim if (old self).has_room(tile, size) { result.is_empty() }
 
   var discarded = List<Tile>()
-  while @room_for(tile) < size {
+  while @room_for(tile) < size and discarded.size < max_count {
     spare = @spare.pop() else panic("it fits without the spare tiles")
     @spare_bytes -= spare.size
     @held = proof_only(@held.without(spare.tile))

@@ -217,7 +217,8 @@ pub fn Link.discard(edit self, tiles: [Tile]) fails Ended {
   }
 }
 
-fn Link.discard_batch(edit self, tiles: [Tile]) fails Ended {
+// Gives one order, so there mustn't be more than `wire.max_discards`.
+pub fn Link.discard_batch(edit self, tiles: [Tile]) fails Ended {
   proved require @may_discard(tiles)
 
   // Tiles only count as gone once the drone has done a new order that names just those.

@@ -405,9 +405,9 @@ fn Loading.load(edit self, edit link: Link, library: Library, tile: Tile, expect
   claim identical(@inventory.corridor, old @inventory.corridor)
 
   // Tiles are only discarded here to make room for this one, at the size that was read.
-  claim before Link.discard(_, tiles) {
+  claim before Link.discard_batch(_, tiles) {
     last Library.read(_, asked) returned found
-      and last Inventory.make_room(_, wanted, size) returned gone
+      and last Inventory.make_room(_, wanted, size, _) returned gone
       and asked == tile
       and wanted == tile
       and size == found.edition.size
@@ -425,12 +425,16 @@ fn Loading.load(edit self, edit link: Link, library: Library, tile: Tile, expect
   }
 
   // It may have been revised just now. If a try fails, the next comes before any later tile can
-  // take the time or the room.
+  // take the time or the room. Each turn gives one order, since the time may run out after any.
   while @should_load(tile, snapshot.edition) {
     invariant @follows(link) and identical(@inventory.corridor, old @inventory.corridor)
 
-    @count_attempt(tile, snapshot.edition)
-    link.discard(@inventory.make_room(tile, snapshot.edition.size))
-    @inventory.record(tile, link.load(tile, snapshot, @deadline))
+    spares = @inventory.make_room(tile, snapshot.edition.size, max_count: wire.max_discards)
+    if spares.is_empty() {
+      @count_attempt(tile, snapshot.edition)
+      @inventory.record(tile, link.load(tile, snapshot, @deadline))
+    } else {
+      link.discard_batch(spares)
+    }
   }
 }

@@ -38,13 +38,10 @@ claim before Link.send(to, answer) inside loading.run {
 // Its claims say that a verdict is exact, and isn't given too soon.
 claim never uses Link.announce except [loading.Loading.conclude]
 
-// **A current copy is only discarded to make room,** by the claims of these two.
-claim never uses Link.discard except [loading.Loading.load, loading.Loading.discard_outdated]
-
-// **Once the pad time is up, no new order loads a tile or discards a current copy,** by the claims
-// of `load`. The only other orders are for outdated copies.
-claim never uses Link.load except [loading.Loading.load]
+// **A current copy is only discarded to make room. Once the pad time is up, no new order does that
+// or loads a tile.** Those are by the claims of these two.
 claim never uses Link.discard_batch except [loading.Loading.load, loading.Loading.discard_outdated]
+claim never uses Link.load except [loading.Loading.load]
 
 // These two have rules for what they send, and nothing else sends a datagram.
 claim never uses Udp except [Udp.listen, Udp.receive, Udp.reply]
