@@ -68,6 +68,31 @@ test "a file that's rewritten as it's read is read again, and doesn't count as m
   expect ["a", "bb", "ccc", "dddd"].any(text => edition == edition_of(text))
 }
 
+// How a real system fails to find a file, when a link is replaced as it's being followed.
+type Hiccup = stat_denied | open_denied | open_missing
+type Hiccups = List<Hiccup> where it.size <= 8
+
+fn suffer(hiccups: [Hiccup]) {
+  for hiccup in hiccups {
+    match hiccup {
+      :stat_denied => FileInfo.stat.answer_next(:failed(:denied))
+      :open_denied => Disk.open.answer_next(:failed(:denied))
+      :open_missing => Disk.open.answer_next(:failed(:missing))
+    }
+  }
+}
+
+test "a sound file is found, whatever happens on the way to it" (hiccups: Hiccups) {
+  io.make_folders("tiles")
+  io.save("tiles/0_0.tile", "hills")
+  suffer(hiccups)
+  match each(0..3) {
+    0 => expect library().edition(tile(0)) == edition_of("hills")
+    1 => expect library().read(tile(0)).edition == edition_of("hills")
+    else => expect library().size(tile(0)) == 5
+  }
+}
+
 test "a file that has settled is only read once" {
   io.make_folders("tiles")
   io.save("tiles/0_0.tile", "hills")
