@@ -26,7 +26,8 @@
 11. A current copy is only ever discarded to make room.
 12. The number of tiles that the server has seen never stops it from answering.
 13. Once the pad time is up, no new order loads a tile or discards a current copy.
-14. A lost, damaged, repeated, late or stranger's datagram never breaks any of these.
+14. A tile whose file is sound throughout is never taken for missing.
+15. A lost, damaged, repeated, late or stranger's datagram never breaks any of these.
 
 ## Other rules
 ### Routes, tiles and limits
@@ -70,7 +71,11 @@
   revision gets three tries of its own.
 - A tile whose file is missing, empty, unreadable or too large has no current copy, so its legs are
   uncovered even if the drone holds one. The log names one such file for each look at the folder.
-- A tile's file may be a symbolic link, but one that leads out of the folder counts as unreadable.
+- A tile's file may be a symbolic link, but one whose path leaves the folder counts as unreadable, even
+  if it comes back in. With `--tiles t`, that includes a link to `../t/v/a`.
+- If a file or a link is renamed over a tile during a look, the look goes by the old one or the new.
+  If the tile is a link to another link, one revision of that other link at a time is allowed for. Two
+  within the microseconds of one look can still make the tile unreadable for that look.
 - A tile that's revised while it's being sent is finished in the old revision, and then sent again.
 - "Current" means when the server looked, which is after the drone's last order was done. A drone
   isn't called back for a revision that comes later.

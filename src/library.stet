@@ -13,12 +13,16 @@ import ./geometry { Tile }
 import ./hashes { Hashes, Stamp }
 
 pub const max_tile_size = 16 << 20
-const max_reads = 20
+const max_tries = 20
 
 // A disk's clock may tick as slowly as every two seconds, and a second change within one tick
 // needn't alter the file's stamp. So a hash isn't remembered until its file has been left alone for
 // longer.
 const settling_time = 3s
+
+fn has_settled(changed: FileTime, now: Moment) -> Bool {
+  changed < FileTime.of(now - settling_time)
+}
 
 pub data Library { folder: Path }
 
@@ -56,26 +60,24 @@ pub fn Library.survey(self, tiles: Set<Tile>) -> Editions fails NoAnswer {
 // Only reads the file if it has changed, or its hash has been forgotten. Sessions that ask at once
 // take turns, so that the first one's hash serves them all.
 pub fn Library.edition(self, tile: Tile) -> Edition fails io.Error | NoAnswer {
-  if not tasks.yield_now() { fail NoAnswer {} }
-  if @remembered(tile) is some(edition) { return edition }
+  @retrying(tile, () => {
+    if @remembered(tile) is some(edition) { return edition }
 
-  found = slots.run_when_free("tile {tile}", () => 1, forever, () => {
-    @remembered(tile) else @read_once(tile).edition
-  }) catch io.Error { reason: :changed, .. } {
-    return @read(tile).edition  // This may wait for the file's writer, so it doesn't hold the turn.
-  }
-
-  found else fail NoAnswer {}
+    slots.run_when_free("tile {tile}", () => 1, forever, () => {
+      @remembered(tile) else @read_once(tile).edition
+    }) else fail NoAnswer {}
+  })
 }
 
 // The size that `edition` would give, without reading the file.
 pub fn Library.size(self, tile: Tile) -> u32 fails io.Error | NoAnswer {
-  if not tasks.yield_now() { fail NoAnswer {} }
-  file = file_details.open_regular_file(@path(tile))
-  size = file_details.metadata_of(file).size
-  if size == 0 { fail file.error(:missing) }
-  if size > max_tile_size { fail file.error(:too_large) }
-  u32(size)
+  @retrying(tile, () => {
+    file = file_details.open_regular_file(@path(tile))
+    size = file_details.metadata_of(file).size
+    if size == 0 { fail file.error(:missing) }
+    if size > max_tile_size { fail file.error(:too_large) }
+    u32(size)
+  })
 }
 
 fn Library.remembered(self, tile: Tile) -> Edition? fails io.Error {
@@ -84,19 +86,51 @@ fn Library.remembered(self, tile: Tile) -> Edition? fails io.Error {
   Hashes.find(tile, stamp)
 }
 
-// A file that changes as it's read has been revised, and isn't missing, so this reads it again.
 pub fn Library.read(self, tile: Tile) -> Snapshot fails io.Error | NoAnswer {
   claim if succeeds { result.edition.size == result.bytes.size }
   claim if succeeds { result.edition.sha256 == sha256.sha256(result.bytes) }
 
-  for _ in 1..max_reads {
-    return @read_once(tile) catch io.Error { reason: :changed, .. } {
-      if tasks.sleep(50ms) is not :woke { fail NoAnswer {} }
+  @retrying(tile, () => @read_once(tile))
+}
+
+// A look that meets a revision can fail though the tile isn't missing, so this makes it again.
+fn Library.retrying<T>(self, tile: Tile, look: fn() -> T fails io.Error | NoAnswer) -> T
+    fails io.Error | NoAnswer {
+  var changes = 0, misses = Misses {}
+  loop {
+    if not tasks.yield_now() { fail NoAnswer {} }
+    return look() catch io.Error(problem) {
+      match problem.reason {
+        :changed => {
+          changes += 1
+          if changes == max_tries { fail problem }
+          pause(50ms)
+        }
+        :denied | :missing => if misses.add_and_believe(@path(tile)) { fail problem }
+        else => fail problem
+      }
+
       continue
     }
   }
+}
 
-  @read_once(tile)
+// How many looks in a row have failed to find a file, and what its name was after each of them.
+data Misses { count: Int = 0, name: Stamp? = none }
+
+// Links are followed a step at a time, so a file can be denied or missing just because one was
+// replaced between two steps. So unless the name has gone, it has to fail again with the name as it
+// was. If that's too new for its stamp to be trusted, it has to fail many times.
+fn Misses.add_and_believe(edit self, path: Path) -> Bool {
+  @count += 1
+  found = file_details.metadata(path, follow: false) catch _ { return @count >= max_tries }
+  name = Stamp.of(found else return true)
+  if @name != name { self = Misses { count: 1, name } }
+  @count >= if has_settled(name.changed, Clock.now()) { 2 } else { max_tries }
+}
+
+fn pause(time: Duration) fails NoAnswer {
+  if tasks.sleep(time) is not :woke { fail NoAnswer {} }
 }
 
 fn Library.read_once(self, tile: Tile) -> Snapshot fails io.Error | NoAnswer {
@@ -117,9 +151,7 @@ fn Library.read_once(self, tile: Tile) -> Snapshot fails io.Error | NoAnswer {
 
   hash = cores.compute(() => sha256.sha256(bytes)) else fail NoAnswer {}
   edition = Edition { size: u32(bytes.size), sha256: hash }
-  if stamp.changed < FileTime.of(opened_at - settling_time) {
-    Hashes.remember(tile, stamp, edition)
-  }
+  if has_settled(stamp.changed, opened_at) { Hashes.remember(tile, stamp, edition) }
 
   Snapshot { edition, bytes }
 }
