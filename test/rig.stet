@@ -77,11 +77,12 @@ pub fn timed<E>(name: Str, check: fn() fails E) fails E {
   Console.print("{name}: {Clock.monotonic() - began}")
 }
 
-// `memory` is for STET_MEMORY.
+// `memory` is for STET_MEMORY, and `max_files` is the limit on open files, both soft and hard.
 pub fn with_server<E>(
   port: net.Port,
   more_options: [Text] = [],
   memory: Str? = none,
+  max_files: Int? = none,
   checks: fn() fails E,
 ) {
   program = Env.get("PROGRAM") else panic("PROGRAM isn't set")
@@ -98,6 +99,10 @@ pub fn with_server<E>(
   command = exec.any_program(program, options + more_options)
   var start = exec.Start { output: :pipe, error: :inherit }
   if memory is some(value) { start.env.push(exec.Variable { name: "STET_MEMORY", value }) }
+  if max_files is some(count) {
+    start.limits.push(exec.ResourceLimit { resource: :files, soft: count, hard: count })
+  }
+
   :started(server) = exec.start(command, start) else panic("the server didn't start")
   if Exec.stream(server, :output)?.next() is none { panic("the server didn't start") }
 
