@@ -29,6 +29,10 @@ pub data Library { folder: Path }
 // A tile as it was at one moment, so that its fragments never mix two revisions.
 pub data Snapshot { edition: Edition, bytes: List<u8> }
 
+// **The server's own shortage of open files never counts as a missing tile.** Callers take any
+// io.Error from here to mean that there's no current copy.
+spec fn is_about_the_file(problem: io.Error) -> Bool { problem.reason is not :too_many }
+
 // Looks at every one of these tiles' files. One that can't be read is left out, as if it were
 // missing.
 pub fn Library.survey(self, tiles: Set<Tile>) -> Editions fails NoAnswer {
@@ -60,6 +64,8 @@ pub fn Library.survey(self, tiles: Set<Tile>) -> Editions fails NoAnswer {
 // Only reads the file if it has changed, or its hash has been forgotten. Sessions that ask at once
 // take turns, so that the first one's hash serves them all.
 pub fn Library.edition(self, tile: Tile) -> Edition fails io.Error | NoAnswer {
+  claim if fails io.Error(problem) { is_about_the_file(problem) }
+
   @retrying(tile, () => {
     if @remembered(tile) is some(edition) { return edition }
 
@@ -71,6 +77,8 @@ pub fn Library.edition(self, tile: Tile) -> Edition fails io.Error | NoAnswer {
 
 // The size that `edition` would give, without reading the file.
 pub fn Library.size(self, tile: Tile) -> u32 fails io.Error | NoAnswer {
+  claim if fails io.Error(problem) { is_about_the_file(problem) }
+
   @retrying(tile, () => {
     file = file_details.open_regular_file(@path(tile))
     size = file_details.metadata_of(file).size
@@ -89,6 +97,7 @@ fn Library.remembered(self, tile: Tile) -> Edition? fails io.Error {
 pub fn Library.read(self, tile: Tile) -> Snapshot fails io.Error | NoAnswer {
   claim if succeeds { result.edition.size == result.bytes.size }
   claim if succeeds { result.edition.sha256 == sha256.sha256(result.bytes) }
+  claim if fails io.Error(problem) { is_about_the_file(problem) }
 
   @retrying(tile, () => @read_once(tile))
 }

@@ -68,8 +68,9 @@ test "a file that's rewritten as it's read is read again, and doesn't count as m
   expect ["a", "bb", "ccc", "dddd"].any(text => edition == edition_of(text))
 }
 
-// How a real system fails to find a file, when a link is replaced as it's being followed.
-type Hiccup = stat_denied | open_denied | open_missing
+// How a real system fails to find a file, when a link is replaced as it's being followed, or the
+// server has too many open.
+type Hiccup = stat_denied | open_denied | open_missing | stat_too_many | open_too_many
 type Hiccups = List<Hiccup> where it.size <= 8
 
 fn suffer(hiccups: [Hiccup]) {
@@ -78,6 +79,8 @@ fn suffer(hiccups: [Hiccup]) {
       :stat_denied => FileInfo.stat.answer_next(:failed(:denied))
       :open_denied => Disk.open.answer_next(:failed(:denied))
       :open_missing => Disk.open.answer_next(:failed(:missing))
+      :stat_too_many => FileInfo.stat.answer_next(:failed(:too_many))
+      :open_too_many => Disk.open.answer_next(:failed(:too_many))
     }
   }
 }

@@ -43,6 +43,9 @@ claim never uses Link.announce except [loading.Loading.conclude]
 claim never uses Link.discard_batch except [loading.Loading.load, loading.Loading.discard_outdated]
 claim never uses Link.load except [loading.Loading.load]
 
+// **A shortage of open files never counts as a missing tile,** by the claims of these three.
+claim never uses files except [Library.edition, Library.size, Library.read, io.Folder.open_to_read]
+
 // These two have rules for what they send, and nothing else sends a datagram.
 claim never uses Udp except [Udp.listen, Udp.receive, Udp.reply]
 claim never uses Udp.reply except [Link.send, server.route]

@@ -217,6 +217,26 @@ test "whatever the disk does, a current copy stays while there's room" {
   })
 }
 
+test "a long shortage of open files only delays a report, the look at spares, a load or a verdict" {
+  with_depot(() => {
+    var drone = pilot([outdated(5, 5), current(0, 0)])
+    send_plan(edit drone)
+    run_short_of_files()
+    expect page(drone, 1) == Report { loads: 1, bytes: 1000, discards: 1 }
+    for order in 1..=2 {
+      run_short_of_files()
+      run_until(edit drone, it => it.order == u32(order))
+    }
+
+    run_short_of_files()
+    expect finish(edit drone) == :ready and drone.discards == [(5, 5)] and drone.loads == [(1, 0)]
+  })
+}
+
+fn run_short_of_files() {
+  for _ in 0..50 { Disk.open.answer_next(:failed(:too_many)) }
+}
+
 // ## Against a plain model
 
 type Small = Int where 1 <= it <= 3
