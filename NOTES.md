@@ -71,6 +71,8 @@
   revision gets three tries of its own.
 - A tile whose file is missing, empty, unreadable or too large has no current copy, so its legs are
   uncovered even if the drone holds one. The log names one such file for each look at the folder.
+- A server that's short of open files waits for one, however long that takes, and the pad time runs on.
+  The wait uses no try, but a file that can't be read for a LOAD for any other reason does.
 - A tile's file may be a symbolic link, but one whose path leaves the folder counts as unreadable, even
   if it comes back in. With `--tiles t`, that includes a link to `../t/v/a`.
 - If a file or a link is renamed over a tile during a look, the look goes by the old one or the new.

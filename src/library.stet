@@ -102,7 +102,8 @@ pub fn Library.read(self, tile: Tile) -> Snapshot fails io.Error | NoAnswer {
   @retrying(tile, () => @read_once(tile))
 }
 
-// A look that meets a revision can fail though the tile isn't missing, so this makes it again.
+// A look can fail though the tile isn't missing, if it meets a revision or the server is short of
+// open files. Then this makes it again.
 fn Library.retrying<T>(self, tile: Tile, look: fn() -> T fails io.Error | NoAnswer) -> T
     fails io.Error | NoAnswer {
   var changes = 0, misses = Misses {}
@@ -110,6 +111,7 @@ fn Library.retrying<T>(self, tile: Tile, look: fn() -> T fails io.Error | NoAnsw
     if not tasks.yield_now() { fail NoAnswer {} }
     return look() catch io.Error(problem) {
       match problem.reason {
+        :too_many => pause(10ms)  // Other sessions are about to close theirs.
         :changed => {
           changes += 1
           if changes == max_tries { fail problem }

@@ -151,7 +151,7 @@ test "a tile that was hashed and then can't be opened is tried three times" {
     wait(10s)  // The server remembers the hashes of files that are this old.
     expect outcome_for(drone_through([0, 0]), "first") == :ready
 
-    for _ in 0..failures { Disk.open.answer_next(:failed(:too_many)) }
+    for _ in 0..failures { Disk.open.answer_next(:failed(:other)) }
     expect outcome_for(drone_through([0, 0])) == outcome
   })
 }

@@ -50,9 +50,19 @@ claim never uses files except [Library.edition, Library.size, Library.read, io.F
 claim never uses Udp except [Udp.listen, Udp.receive, Udp.reply]
 claim never uses Udp.reply except [Link.send, server.route]
 
+// With none left for a tile, every session would wait for good. The socket and the runtime have yet
+// to open up to six of these.
+const min_spare_files = 8
+
 // The exit code is 2 for a bad option, and 1 for any other failure.
 fn main() -> u8 {
   options = cli.read<Options>("corridor") catch e { return cli.report(e) }
+  if runtime.read(:handles) is some(limit)
+      and runtime.read(:handles_open) is some(open)
+      and limit - open < min_spare_files {
+    return io.report(1, "corridor: `ulimit -n` has to be at least {open + min_spare_files}")
+  }
+
   grid = Grid { tile_size: options.tile_size, margin: options.margin }
   tiles = Library { folder: options.tiles.path() }
   _ = io.Folder.open_to_read(tiles.folder) catch e { return io.report(2, "corridor: {e}") }

@@ -1,9 +1,10 @@
 // Runs the built server with more drones at once than it may have open files.
+import exec
 import io
 import net
 import settings
 import tasks
-import ./rig { Radio, drone_between, publish, timed, with_server }
+import ./rig { Radio, drone_between, publish, start_server, timed, with_server }
 
 const count = 250
 
@@ -30,7 +31,10 @@ fn main() {
   port = settings.port("PORT") else panic("PORT isn't set")
   io.make_folders("tiles")
   for x in 0..count { publish((x, 0), contents(x)) }
-  for max_files in [256, 64] {
+  for max_files in [256, 64, 16] {
     with_server(port, max_files: max_files, () => timed("{max_files} files", () => crowd(port)))
   }
+
+  ending = tasks.limit_waits(10s, () => exec.wait_for_end(start_server(port, max_files: 10)))
+  if ending is not :exited(1) { panic("a server with no file to spare didn't exit") }
 }

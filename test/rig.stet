@@ -78,13 +78,12 @@ pub fn timed<E>(name: Str, check: fn() fails E) fails E {
 }
 
 // `memory` is for STET_MEMORY, and `max_files` is the limit on open files, both soft and hard.
-pub fn with_server<E>(
+pub fn start_server(
   port: net.Port,
   more_options: [Text] = [],
   memory: Str? = none,
   max_files: Int? = none,
-  checks: fn() fails E,
-) {
+) -> exec.Child {
   program = Env.get("PROGRAM") else panic("PROGRAM isn't set")
   options: List<Text> = [
     "--listen",
@@ -104,6 +103,17 @@ pub fn with_server<E>(
   }
 
   :started(server) = exec.start(command, start) else panic("the server didn't start")
+  server
+}
+
+pub fn with_server<E>(
+  port: net.Port,
+  more_options: [Text] = [],
+  memory: Str? = none,
+  max_files: Int? = none,
+  checks: fn() fails E,
+) {
+  server = start_server(port, more_options, memory, max_files)
   if Exec.stream(server, :output)?.next() is none { panic("the server didn't start") }
 
   checks()
