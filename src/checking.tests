@@ -423,3 +423,30 @@ test "a look back still finds a new revision of a tile that's been given up on" 
     expect columns(drone.loads[3..]) == [1, 2, 0, 3, 4]
   })
 }
+
+// ## An order that's lost after a verdict
+
+// Does what PROTOCOL.md has a drone do to get a report after its verdict.
+fn check_after_verdict(edit drone: Drone, number: u32) -> Report {
+  deadline = Clock.monotonic() + 1m
+  while Clock.monotonic() < deadline {
+    if drone.read_report(answer_to("drone", drone.check(number)), number) is some(report) {
+      return report
+    }
+  }
+
+  panic("check {number} never got a report")
+}
+
+test "a drone gets its report though a late DONE earned a LOAD that was lost" {
+  with_tiles(["a"], () => {
+    var drone = drone_through([0, 1])
+    expect finish(edit drone) == :uncovered([0]) and drone.order == 1
+    publish(1, "b")
+    expect answer_to("drone", drone.request())[3] == 0x84
+    expect is_ignored(drone, 1)
+
+    expect check_after_verdict(edit drone, 1) == Report {}
+    expect drone.outcome == :ready and drone.order == 2 and drone.loads == [(0, 0), (1, 0)]
+  })
+}
