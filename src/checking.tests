@@ -450,3 +450,27 @@ test "a drone gets its report though a late DONE earned a LOAD that was lost" {
     expect drone.outcome == :ready and drone.order == 2 and drone.loads == [(0, 0), (1, 0)]
   })
 }
+
+// `late_dones` says whether a late DONE, whose answer is lost, follows each round of changes.
+test "whatever is lost after a verdict, a drone that checks gets a true report" (
+  stories: [Story; 5],
+  spares: Spares,
+  free: Free,
+  late_dones: [Bool; 2],
+) {
+  with_tiles([], () => {
+    var (drone, files) = begin(stories, spares, free)
+    _ = load(edit drone, "drone", 0s, failing_tiles(stories))
+    for round, has_late_done in late_dones {
+      for at, tile in five {
+        change(edit files, tile, stories[at].changes[round], u8(round))
+      }
+
+      if has_late_done { _ = answer_to("drone", drone.request()) }
+    }
+
+    report = check_after_verdict(edit drone, 1)
+    expect page(drone, 1) == report
+    expect_true_report(edit drone, 1, 0s, files)
+  })
+}
