@@ -99,6 +99,8 @@
 ### Checks
 - A check is answered between the whole plan and DONE 0, and between a verdict and the next order.
   A plan that DONE 0 would get refused is refused at a check, and from then on.
+- The server can't know that an order was lost, so it goes on ignoring checks. It's up to the drone to
+  send its last DONE again, after 10 seconds.
 - A check that has no session, as before the first part of the plan, gets REFUSED 1, as DONE does.
 - Any check keeps its session alive, and the pad time runs on. The number 0 isn't a check.
 - A higher number than any that was answered gets a new report, from a fresh look at every tile of

@@ -94,6 +94,9 @@ received, before DONE 0, and again after any verdict, until another order is giv
 it's ignored. It gives no order and uses no try. It keeps the session alive, and the pad time runs on.
 A plan that DONE 0 would get refused is refused in the same way.
 
+**If a check after a verdict goes unanswered for 10 seconds, send the last DONE again, and carry on
+from its answer.** A late copy of that DONE may have earned an order that was then lost.
+
 | Kind | From | After the header |
 |-|-|-|
 | 0x06 CHECK | drone | the check's number (u32, from 1), and `first` (u32) |

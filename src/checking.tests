@@ -428,11 +428,15 @@ test "a look back still finds a new revision of a tile that's been given up on" 
 
 // Does what PROTOCOL.md has a drone do to get a report after its verdict.
 fn check_after_verdict(edit drone: Drone, number: u32) -> Report {
-  deadline = Clock.monotonic() + 1m
-  while Clock.monotonic() < deadline {
-    if drone.read_report(answer_to("drone", drone.check(number)), number) is some(report) {
-      return report
+  for _ in 0..2 {
+    deadline = Clock.monotonic() + 10s
+    while Clock.monotonic() < deadline {
+      if drone.read_report(answer_to("drone", drone.check(number)), number) is some(report) {
+        return report
+      }
     }
+
+    _ = load(edit drone, "drone", 0s)  // This begins by sending the last DONE again.
   }
 
   panic("check {number} never got a report")
