@@ -1,11 +1,7 @@
 # Notes
 
 ## Open questions about the spec
-- **Should `--discard-outdated` discard an outdated copy of a tile that the route needs?** It was
-  asked to discard "every copy that's outdated", but SPEC.md says that a needed tile is never
-  discarded. Here SPEC.md wins, and such a copy stays until its replacement has arrived. A drone
-  that's ready has a current one. But a drone that's told that a leg is uncovered may still hold an
-  outdated copy on that leg, as without the option.
+None.
 
 ## Rules that must always hold
 1. No tile that the corridor touches is overlooked, even if it only touches at a corner.
@@ -66,7 +62,8 @@
 - If the pad time runs out while room is being made, the spares that weren't named yet are still held,
   and the LOAD that's never given uses no try. An order that's been given is still repeated if it's
   lost, and its DONE gets the verdict.
-- An outdated copy of a needed tile is never discarded. It stays until its replacement has arrived.
+- An outdated copy of a needed tile is never discarded, even with `--discard-outdated`. It stays until
+  its replacement has arrived, so a drone may still hold one on a leg that's uncovered.
 - One revision of a tile is tried three times in a session, and then its legs are uncovered. A new
   revision gets three tries of its own.
 - A tile whose file is missing, empty, unreadable or too large has no current copy, so its legs are
