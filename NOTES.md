@@ -73,8 +73,8 @@ None.
 - A tile's file may be a symbolic link, but one whose path leaves the folder counts as unreadable, even
   if it comes back in. With `--tiles t`, that includes a link to `../t/v/a`.
 - If a file or a link is renamed over a tile during a look, the look goes by the old one or the new.
-  If the tile is a link to another link, one revision of that other link at a time is allowed for. Two
-  within the microseconds of one look can still make the tile unreadable for that look.
+  Rule 14 has one known gap: if a tile's link leads through another link, and that one is replaced
+  twice within the microseconds of a look, the look can still find the tile unreadable.
 - A tile that's revised while it's being sent is finished in the old revision, and then sent again.
 - "Current" means when the server looked, which is after the drone's last order was done. A drone
   isn't called back for a revision that comes later.

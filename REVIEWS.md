@@ -4,6 +4,8 @@
 **Three bugs found.** I ran the built server on loopback, against a drone written from PROTOCOL.md,
 and looked where the review below didn't. Tiles are 100 m, and the margin is 10 m.
 
+These three, and the two for the owner to decide, have since been fixed.
+
 ### Bugs, worst first
 1. **After enough different tiles, a server with a memory limit stops answering for good.**
    - *Input:* `STET_MEMORY=128M`, and a map of 1,000 by 1,000 files of 1 byte (mine were hard links),
