@@ -3,8 +3,8 @@ import tasks
 import server/scenarios { checkpoint, remove_file, wait, write_file }
 import ./drone { Drone, Gap, Leg, Outcome, Report, Xy }
 import ./scene {
-  answer_to, ask, columns, contents, drone_through, finish, page, path, publish, run_until,
-  send_plan, terrain, with_tiles,
+  answer_to, ask, columns, contents, drone_through, finish, next_verdict, page, path, publish,
+  run_until, send_plan, terrain, with_tiles,
 }
 
 with scenarios
@@ -268,25 +268,11 @@ data Spare { size: Small, file: Small? }
 // before the first verdict.
 data Story { size: Small?, held: Held, is_failing: Bool, changes: [Change; 2] }
 
-// Loads to the next verdict. Each order takes the drone `pace`, and it gives up on the tiles in
-// `failing`.
-fn load(edit drone: Drone, name: Str, pace: Duration, failing: [Xy] = []) -> Outcome {
-  drone.outcome = none
-  while drone.outcome is none {
-    order = drone.order
-    run_until(edit drone, name, it => it.order > order or it.outcome is not none)
-    if drone.stage is :receiving(transfer) and failing.has(transfer.tile) { _ = drone.end_load() }
-    if drone.outcome is none { wait(pace) }
-  }
-
-  drone.outcome else never
-}
-
 // Checks, loads, and compares the two. `files` is what the server has.
 fn expect_true_report(edit drone: Drone, number: u32, pace: Duration, files: Map<Xy, List<u8>>) {
   report = page(drone, number)
   (loads, discards) = (drone.loads.size, drone.discards.size)
-  outcome = load(edit drone, "drone", pace)
+  outcome = next_verdict(edit drone, pace: pace)
   expect report.loads == drone.loads.size - loads
   expect report.bytes == drone.loads[loads..].sum(tile => files[tile].size)
   expect report.discards == drone.discards.size - discards
@@ -354,7 +340,7 @@ test "loading does just what the report said, at any pace and after any verdict"
     var (drone, files) = begin(stories, spares, free)
     send_plan(edit drone)
     if has_failures {
-      _ = load(edit drone, "drone", pace, failing_tiles(stories))
+      _ = next_verdict(edit drone, pace: pace, failing: failing_tiles(stories))
     } else {
       expect_true_report(edit drone, 1, pace, files)
     }
@@ -387,7 +373,8 @@ test "a drone that checks gets the same orders and verdicts as one that doesn't"
       }
 
       failing: List<Xy> = if round == 0 { failing_tiles(stories) } else { [] }
-      expect load(edit drone, "drone", 0s, failing) == load(edit twin, "twin", 0s, failing)
+      expect next_verdict(edit drone, failing: failing)
+        == next_verdict(edit twin, "twin", failing: failing)
       expect drone == Drone { ..twin, token: drone.token }
     }
   })
@@ -400,12 +387,12 @@ test "a look back at a tile that's been given up on doesn't change how many spar
   with_tiles(["aaaa", "", "", "ddd"], () => {
     held = [(3, "ddd"), (8, "s"), (9, "s")]
     var drone = Drone { ..drone_through([0, 3], holding: held), capacity: 9 }
-    expect load(edit drone, "drone", 0s, failing: [(0, 0)]) == :uncovered([0])
+    expect next_verdict(edit drone, failing: [(0, 0)]) == :uncovered([0])
 
     for (x, text) in [(1, "bbb"), (2, "ccc"), (3, "d")] { publish(x, text) }
     expect page(drone, 1)
       == Report { ..only_gap((0, 255, (0, 0), 2)), loads: 3, bytes: 7, discards: 2 }
-    expect load(edit drone, "drone", pace) == :uncovered([0])
+    expect next_verdict(edit drone, pace: pace) == :uncovered([0])
     expect drone.loads.size == 6 and drone.discards.size == 2
   })
 }
@@ -413,13 +400,13 @@ test "a look back at a tile that's been given up on doesn't change how many spar
 test "a look back still finds a new revision of a tile that's been given up on" {
   with_tiles(["a"], () => {
     var drone = drone_through([0, 4])
-    expect load(edit drone, "drone", 0s, failing: [(0, 0)]) == :uncovered([0])
+    expect next_verdict(edit drone, failing: [(0, 0)]) == :uncovered([0])
 
     for x in 1..=4 { publish(x, "b") }
     drone.outcome = none
     run_until(edit drone, it => it.loads.size == 4)
     publish(0, "c")
-    expect load(edit drone, "drone", 11s) == :ready
+    expect next_verdict(edit drone, pace: 11s) == :ready
     expect columns(drone.loads[3..]) == [1, 2, 0, 3, 4]
   })
 }
@@ -436,7 +423,7 @@ fn check_after_verdict(edit drone: Drone, number: u32) -> Report {
       }
     }
 
-    _ = load(edit drone, "drone", 0s)  // This begins by sending the last DONE again.
+    _ = next_verdict(edit drone)  // This begins by sending the last DONE again.
   }
 
   panic("check {number} never got a report")
@@ -464,7 +451,7 @@ test "whatever is lost after a verdict, a drone that checks gets a true report" 
 ) {
   with_tiles([], () => {
     var (drone, files) = begin(stories, spares, free)
-    _ = load(edit drone, "drone", 0s, failing_tiles(stories))
+    _ = next_verdict(edit drone, failing: failing_tiles(stories))
     for round, has_late_done in late_dones {
       for at, tile in five {
         change(edit files, tile, stories[at].changes[round], u8(round))

@@ -3,8 +3,8 @@ import tasks
 import server/scenarios { checkpoint, kill, remove_file, start, wait, write_file }
 import ./drone { Drone, Leg, Outcome }
 import ./scene {
-  ask, columns, drone_through, finish, outcome_for, publish, run_until, stall, terrain, text_of,
-  with_tiles,
+  ask, columns, drone_through, finish, next_order, next_verdict, outcome_for, publish, run_until,
+  stall, terrain, text_of, with_tiles,
 }
 
 with scenarios
@@ -243,7 +243,8 @@ test "a revision on the first leg doesn't wait for later legs to use up the pad 
     var drone = Drone { ..drone_through(List.filled_by(12, x => x)), pad_seconds: 60 }
     run_until(edit drone, it => it.order == 2)
     publish(0, "b")
-    expect finish_slowly(edit drone, 8s) == :uncovered([6, 7, 8, 9, 10])
+    wait(8s)
+    expect next_verdict(edit drone, pace: 8s) == :uncovered([6, 7, 8, 9, 10])
   })
 }
 
@@ -288,24 +289,16 @@ test "a drone that's short of time is only left without its last legs" (
   pace = each(2s, 4s)
   with_tiles(List.filled(40, "a"), () => {
     var drone = Drone { ..drone_through(List.filled_by(40, x => x)), pad_seconds: 60, bad_writes }
-    for _ in 0..orders_given { take_time(edit drone, pace) }
-    publish(revised - 1, "b")
+    for _ in 0..orders_given {
+      wait(pace)
+      _ = next_order(edit drone)
+    }
 
-    :uncovered(legs) = finish_slowly(edit drone, pace) else panic("it had time for them all")
+    publish(revised - 1, "b")
+    wait(pace)
+    :uncovered(legs) = next_verdict(edit drone, pace: pace) else panic("it had time for them all")
     expect legs[0] >= 5 and legs == List.filled_by(legs.size, at => 39 - legs.size + at)
   })
-}
-
-// Each order takes it this long.
-fn finish_slowly(edit drone: Drone, pace: Duration) -> Outcome {
-  while drone.outcome is none { take_time(edit drone, pace) }
-  drone.outcome else never
-}
-
-fn take_time(edit drone: Drone, pace: Duration) {
-  order = drone.order
-  wait(pace)
-  run_until(edit drone, it => it.order > order or it.outcome is not none)
 }
 
 // ## Revisions

@@ -3,7 +3,8 @@ import tasks
 import server/scenarios { checkpoint, run_command, wait, write_file }
 import ./drone { Drone, Report, Xy }
 import ./scene {
-  answer_to, contents, drone_through, finish, page, path, run_until, send_plan, with_tiles,
+  Order, answer_to, contents, drone_through, finish, orders_for, page, path, run_until, send_plan,
+  with_tiles,
 }
 
 with scenarios
@@ -37,22 +38,6 @@ fn with_two_outdated() -> Drone {
 fn with_many_outdated() -> Drone {
   for x in 0..200 { write_file(path((x, 9)), contents(1000)) }
   pilot(List.filled_by(200, x => outdated(x, 9)) + [current(0, 0), current(1, 0)], 300_000)
-}
-
-type Order = discard(List<Xy>) | load(Xy)
-
-// Carries out every order up to the verdict.
-fn orders_for(edit drone: Drone, name: Str = "drone") -> List<Order> {
-  var orders = List<Order>()
-  loop {
-    (order, discards) = (drone.order, drone.discards.size)
-    run_until(edit drone, name, it => it.order > order or it.outcome is not none)
-    if drone.outcome is not none { return orders }
-    orders.push(match drone.stage {
-      :receiving(transfer) => :load(transfer.tile)
-      else => :discard(copy drone.discards[discards..])
-    })
-  }
 }
 
 test "outdated copies go in the drone's order though there's room, and a lost order is repeated" {

@@ -95,6 +95,49 @@ pub fn finish(edit drone: Drone, name: Str = "drone") -> Outcome {
 
 pub fn outcome_for(take drone: Drone, name: Str = "drone") -> Outcome { finish(edit drone, name) }
 
+pub type Order = discard(List<Xy>) | load(Xy)
+
+// Finishes any order that the drone has, and returns its next one, or none at the verdict.
+pub fn next_order(edit drone: Drone, name: Str = "drone") -> Order? {
+  (order, discards) = (drone.order, drone.discards.size)
+  run_until(edit drone, name, it => it.order > order or it.outcome is not none)
+  if drone.outcome is not none { return none }
+  match drone.stage {
+    :receiving(transfer) => :load(transfer.tile)
+    else => :discard(copy drone.discards[discards..])
+  }
+}
+
+// Carries out every order up to the next verdict, so after one, it begins by sending its last DONE
+// again. Each order takes the drone `pace`, and it gives up on the tiles in `failing`.
+pub fn orders_for(
+  edit drone: Drone,
+  name: Str = "drone",
+  pace: Duration = 0s,
+  failing: [Xy] = [],
+) -> List<Order> {
+  var orders = List<Order>()
+  drone.outcome = none
+  while next_order(edit drone, name) is some(order) {
+    if order is :load(tile) and failing.has(tile) { _ = drone.end_load() }
+    orders.push(order)
+    wait(pace)
+  }
+
+  orders
+}
+
+// The same, but returns the verdict.
+pub fn next_verdict(
+  edit drone: Drone,
+  name: Str = "drone",
+  pace: Duration = 0s,
+  failing: [Xy] = [],
+) -> Outcome {
+  _ = orders_for(edit drone, name, pace, failing)
+  drone.outcome else never
+}
+
 pub fn send_plan(edit drone: Drone, name: Str = "drone") {
   run_until(edit drone, name, it => it.stage is :waiting(_))
 }
