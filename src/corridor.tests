@@ -1,8 +1,4 @@
-import ./geometry { Coordinate }
-
-const grid = Grid { tile_size: 100, margin: 10 }
-
-fn point(x: Coordinate, y: Coordinate) -> Point { Point { x, y } }
+import ./samples { grid, point }
 
 fn names(tiles: Set<Tile>) -> List<(i32, i32)> { tiles.map(tile => (tile.x, tile.y)) }
 

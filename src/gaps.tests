@@ -1,7 +1,4 @@
-import ./geometry { Coordinate }
-import ./samples { center, grid }
-
-fn point(x: Coordinate, y: Coordinate) -> Point { Point { x, y } }
+import ./samples { center, grid, point }
 
 // Each gap's leg, spot, x and y.
 fn places(route: [Leg], lacking: [(i32, i32)]) -> List<(u16, u8, i32, i32)> {

@@ -1,4 +1,4 @@
-fn point(x: Coordinate, y: Coordinate) -> Point { Point { x, y } }
+import ./samples { point }
 
 fn near(a: Point, b: Point, c: Point, margin: Margin) -> List<(i32, i32)> {
   tiles = tiles_near(Triangle { a, b, c }, Grid { tile_size: 100, margin }, 1000)

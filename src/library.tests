@@ -1,5 +1,5 @@
 import system { FakeDisk, FakeLog }
-import ./samples { tile }
+import ./samples { tile, time_to_settle }
 
 with Fs, Disk, FileInfo, FileControl = FakeDisk.new(),
   Hashes = hashes.new(1 << 20),
@@ -34,7 +34,7 @@ test "a revision is noticed, even if it keeps the file's size and time" {
   for text in ["hills", "lakes", "roads"] {
     io.open_to_write("tiles/0_0.tile").write_at(0, text)
     file_details.set_times("tiles/0_0.tile", FileTime.from_seconds(0), FileTime.from_seconds(0))
-    _ = tasks.sleep(each(0s, 10s))
+    _ = tasks.sleep(each(0s, time_to_settle))
     expect surveyed(0) == edition_of(text)
   }
 
@@ -45,7 +45,7 @@ test "a revision is noticed, even if it keeps the file's size and time" {
 test "a revision is noticed when the whole folder is swapped for one that's just as old" {
   Fs.files["tiles/0_0.tile"] = copy "hills".bytes
   Fs.files["next/0_0.tile"] = copy "lakes".bytes
-  _ = tasks.sleep(10s)
+  _ = tasks.sleep(time_to_settle)
   expect surveyed(0) == edition_of("hills")
 
   io.rename("tiles", "past")
@@ -99,7 +99,7 @@ test "a sound file is found, whatever happens on the way to it" (hiccups: Hiccup
 test "a file that has settled is only read once" {
   io.make_folders("tiles")
   io.save("tiles/0_0.tile", "hills")
-  _ = tasks.sleep(10s)
+  _ = tasks.sleep(time_to_settle)
   expect surveyed(0) == edition_of("hills")
   opened = Disk.open.calls.size
   expect opened > 0
@@ -108,7 +108,7 @@ test "a file that has settled is only read once" {
 
 test "drones that ask about a settled file at once don't each read it" {
   Fs.files["tiles/0_0.tile"] = copy "hills".bytes
-  _ = tasks.sleep(10s)
+  _ = tasks.sleep(time_to_settle)
   expect tasks.map_index(64, _ => surveyed(0)).all(edition => edition == edition_of("hills"))
   expect Disk.open.calls.size == 1
 }
@@ -125,7 +125,7 @@ test "however surveys overlap, they're right, and each revision is read just onc
   io.make_folders("tiles")
   for release in ["old", "new"] {
     for x in 0..=3 { io.save("tiles/{x}_0.tile", "{release} {x}") }
-    _ = tasks.sleep(10s)
+    _ = tasks.sleep(time_to_settle)
 
     opened = Disk.open.calls.size
     _ = tasks.map(visits, visit => {
@@ -140,7 +140,7 @@ test "however surveys overlap, they're right, and each revision is read just onc
 
 test "a survey that's stopped doesn't hold up another that's waiting for the same file" {
   Fs.files["tiles/0_0.tile"] = copy "hills".bytes
-  _ = tasks.sleep(10s)
+  _ = tasks.sleep(time_to_settle)
   patience = 1ms * each(0..10)
   (_, edition) = tasks.all(
     () => {
@@ -160,7 +160,7 @@ test "a survey that's stopped as it reads a file doesn't take that tile for miss
 
 test "whenever it's stopped, the library gives the right answer or none at all" {
   for x in 0..2 { Fs.files["tiles/{x}_0.tile"] = copy "hills".bytes }
-  _ = tasks.sleep(each(0s, 10s))
+  _ = tasks.sleep(each(0s, time_to_settle))
   (patience, is_survey) = (1ms * each(0..20), each(true, false))
   are_right = tasks.map_index(2, _ => {
     tasks.limit_waits(patience, () => finds_hills(is_survey)) catch NoAnswer(_) { true }

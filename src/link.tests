@@ -1,8 +1,9 @@
 // Datagrams that come at the wrong time, or from the wrong place, through the real main.
-import server/scenarios { wait }
+import server/scenarios
 import ./drone { Drone }
 import ./scene {
-  ask, columns, drone_through, hear, publish, run_until, terrain, text_of, with_tiles,
+  ask, columns, drone_through, hear, let_files_settle, publish, run_until, send_plan, terrain,
+  text_of, with_tiles,
 }
 
 with scenarios
@@ -12,7 +13,7 @@ fn done(drone: Drone, order: u32) -> List<u8> { drone.datagram(0x03, order.be_by
 test "only a DONE with the latest order's number gets the next order, or the verdict" {
   with_tiles(["a"], () => {
     var drone = Drone { ..drone_through([0, 0], holding: [(9, "z")]), capacity: 1 }
-    run_until(edit drone, it => it.stage is :waiting(_))
+    send_plan(edit drone)
     expect ask("drone", done(drone, 1)).is_empty()
 
     run_until(edit drone, it => it.discards.size == 1)
@@ -134,7 +135,7 @@ fn Pad.suffer(edit self, mishap: Mishap) {
     }
     :pause => {
       @exchange()
-      wait(4s)  // The server remembers the hashes of files that are this old.
+      let_files_settle()
     }
   }
 }

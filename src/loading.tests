@@ -3,8 +3,8 @@ import tasks
 import server/scenarios { checkpoint, kill, remove_file, start, wait, write_file }
 import ./drone { Drone, Leg, Outcome }
 import ./scene {
-  ask, columns, drone_through, finish, next_order, next_verdict, outcome_for, publish, run_until,
-  stall, terrain, text_of, with_tiles,
+  ask, columns, drone_through, finish, let_files_settle, next_order, next_verdict, outcome_for,
+  publish, run_until, send_plan, stall, terrain, text_of, with_tiles,
 }
 
 with scenarios
@@ -129,7 +129,7 @@ test "loading goes on to the end of the pad time, however long that is" {
 test "once the time is up, only the tiles that the drone holds are surveyed" {
   with_tiles(["a", "b"], () => {
     var drone = Drone { ..drone_through([0, 1, 2], holding: [(0, "a"), (1, "b")]), pad_seconds: 1 }
-    run_until(edit drone, it => it.stage is :waiting(_))
+    send_plan(edit drone)
     wait(1s)
     since = checkpoint()
     expect finish(edit drone) == :uncovered([1]) and not since.was_logged("2_0.tile")
@@ -148,7 +148,7 @@ test "whatever the disk does, a drone that's ready has the right tiles" {
 test "a tile that was hashed and then can't be opened is tried three times" {
   (failures, outcome) = each((2, Outcome.ready), (3, Outcome.uncovered([0])))
   with_tiles(["a"], () => {
-    wait(10s)  // The server remembers the hashes of files that are this old.
+    let_files_settle()
     expect outcome_for(drone_through([0, 0]), "first") == :ready
 
     for _ in 0..failures { Disk.open.answer_next(:failed(:other)) }
@@ -212,7 +212,7 @@ test "the log gives no reason that doesn't apply, and gives them after the longe
 test "once the time is up, the tiles that the drone lacks aren't read to find their reasons" {
   with_tiles(["a", "b"], () => {
     var drone = Drone { ..drone_through([0, 1]), pad_seconds: 1 }
-    run_until(edit drone, it => it.stage is :waiting(_))
+    send_plan(edit drone)
     wait(1s)
     since = checkpoint()
     expect finish(edit drone) == :uncovered([0]) and since.was_logged("pad time up: 2 tiles")
@@ -307,7 +307,7 @@ test "a tile that's revised at any point of the loading ends up current" {
   revised = each(0..3)
   orders_given = each(1..=2)
   with_tiles(["held", terrain(2000), "last"], () => {
-    wait(10s)  // The server remembers the hashes of files that are this old.
+    let_files_settle()
     var drone = drone_through([0, 2], holding: [(0, "held")])
     run_until(edit drone, it => it.order == orders_given)
     publish(revised, terrain(2000, "lake"))
@@ -331,7 +331,7 @@ test "a tile that's revised again and again is never given up on" {
 test "a readiness notice that was lost isn't repeated after a revision" {
   with_tiles(["a"], () => {
     var drone = drone_through([0, 0], holding: [(0, "a")])
-    run_until(edit drone, it => it.stage is :waiting(_))
+    send_plan(edit drone)
     expect ask("drone", drone.request()) == drone.datagram(0x87, [0, 0, 0, 0])
     publish(0, "b")
     expect finish(edit drone) == :ready and text_of(drone, 0) == "b"

@@ -3,8 +3,8 @@ import tasks
 import server/scenarios { checkpoint, run_command, wait, write_file }
 import ./drone { Drone, Report, Xy }
 import ./scene {
-  Order, answer_to, contents, drone_through, finish, orders_for, page, path, run_until, send_plan,
-  with_tiles,
+  Order, answer_to, contents, drone_through, finish, let_files_settle, orders_for, page, path,
+  run_until, send_plan, with_tiles,
 }
 
 with scenarios
@@ -54,7 +54,7 @@ test "outdated copies go in the drone's order though there's room, and a lost or
 test "without the option, outdated spares stay, and their files aren't read" {
   with_depot(discard_outdated: false, () => {
     var drone = with_two_outdated()
-    wait(10s)  // The server remembers the hashes of files that are this old.
+    let_files_settle()
     opened = Disk.open.calls.size
     send_plan(edit drone)
     expect page(drone, 1) == Report {}

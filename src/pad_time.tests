@@ -2,7 +2,8 @@
 import server/scenarios { wait, write_file }
 import ./drone { Drone, Report }
 import ./scene {
-  answer_to, contents, drone_through, finish, page, path, run_until, send_plan, with_tiles,
+  answer_to, contents, drone_through, finish, let_files_settle, page, path, run_until, send_plan,
+  with_tiles,
 }
 
 with scenarios
@@ -21,7 +22,7 @@ fn full_drone(spares: Int, pad_seconds: u16, are_current: Bool = true) -> Drone 
 
 // Has the server hash the files, since at 2 ms each, 400 would use up most of a second of pad time.
 fn warm_up(drone: Drone) {
-  wait(10s)
+  let_files_settle()
   var planner = Drone { ..drone, pad_seconds: 300 }
   send_plan(edit planner, "planner")
   _ = page(planner, 1, name: "planner")

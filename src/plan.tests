@@ -2,6 +2,7 @@ import sha256
 import ./coverage { Edition }
 import ./drone { Drone }
 import ./geometry { Tile }
+import ./samples { point }
 
 fn sample() -> Drone {
   Drone {
@@ -15,8 +16,6 @@ fn sample() -> Drone {
     tiles: Map.of_pairs([((-2, 1), copy "hills".bytes)]),
   }
 }
-
-fn point(x: Coordinate, y: Coordinate) -> Point { Point { x, y } }
 
 test "each leg begins where the last one ended" {
   expect parse(sample().plan()) == Plan {

@@ -1,13 +1,18 @@
 // Values that the tests share. Their tiles are 100 meters wide, in a row along the x axis.
 import ./corridor { Corridor, Leg }
 import ./coverage { Edition, Editions }
-import ./geometry { Grid, Point, Tile }
+import ./geometry { Coordinate, Grid, Point, Tile }
 
 pub const grid = Grid { tile_size: 100, margin: 10 }
 
+// The server only remembers a file's hash once the file has been left alone for a while.
+pub const time_to_settle = 4s
+
+pub fn point(x: Coordinate, y: Coordinate) -> Point { Point { x, y } }
+
 pub fn tile(x: i32) -> Tile { Tile { x, y: 0 } }
 
-pub fn center(x: Int) -> Point { Point { x: x * 100 + 50, y: 50 } }
+pub fn center(x: Int) -> Point { point(x * 100 + 50, 50) }
 
 // A route through the centers of these tiles. Each leg's only landing spot is its end.
 pub fn route_through(stops: [Int]) -> List<Leg> {

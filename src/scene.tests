@@ -2,6 +2,7 @@
 import server/scenarios { udp_connect_to, wait, write_bytes, write_file }
 import ./drone { Drone, Leg, Outcome, Report, Xy }
 import ./main
+import ./samples { time_to_settle }
 
 // Tile (x, 0) has the text at index x.
 pub fn with_tiles(texts: [Str], discard_outdated: Bool = false, scene: fn()) {
@@ -25,6 +26,8 @@ pub fn path(tile: Xy) -> Text { "tiles/{tile.0}_{tile.1}.tile" }
 pub fn contents(size: Int, name: Str = "hill") -> List<u8> { terrain(size, name).into_bytes() }
 
 pub fn publish(x: Int, text: Str) { write_file("tiles/{x}_0.tile", text) }
+
+pub fn let_files_settle() { wait(time_to_settle) }
 
 pub fn text_of(drone: Drone, x: Int) -> Text? {
   drone.tiles.get((x, 0)).map(bytes => bytes.utf8_lossy())

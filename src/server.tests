@@ -2,7 +2,7 @@
 import runtime
 import server/scenarios { checkpoint, run_command, send_sigterm, wait }
 import ./drone { Drone, Outcome, with_checksum }
-import ./scene { ask, drone_through, finish, outcome_for, run_until, stall, with_tiles }
+import ./scene { ask, drone_through, finish, outcome_for, run_until, send_plan, stall, with_tiles }
 
 with scenarios
 
@@ -11,7 +11,7 @@ fn loaded_drone() -> Drone { drone_through([0, 1], holding: [(0, "a"), (1, "b")]
 // Its plan has been received, and it hasn't yet asked for an order.
 fn waiting_drone(name: Str) -> Drone {
   var drone = loaded_drone()
-  run_until(edit drone, name, it => it.stage is :waiting(_))
+  send_plan(edit drone, name)
   drone
 }
 
@@ -52,7 +52,7 @@ test "a damaged datagram counts as lost, in either direction" {
       expect ask("drone", damaged(drone.request(), at)).is_empty()
     }
 
-    run_until(edit drone, it => it.stage is :waiting(_))
+    send_plan(edit drone)
     discard = ask("drone", drone.request())
     for at in 0..discard.size { expect not drone.hear(damaged(discard, at)) }
     expect drone.hear(discard) and drone.discards == [(1, 0)]
@@ -65,7 +65,7 @@ test "a token only works from the address that it was sent to" {
     run_until(edit drone, it => it.stage is not :greeting)
     expect ask("stranger", drone.request()) == refusal(drone, 1)
 
-    run_until(edit drone, it => it.stage is :waiting(_))
+    send_plan(edit drone)
     expect ask("stranger", drone.request()) == refusal(drone, 1)
     expect ask("stranger", drone.bye()).is_empty()
     expect finish(edit drone) == :ready

@@ -17,7 +17,7 @@ fn crowd(port: net.Port) {
   var drones = List.filled_by(count, x => drone_between((x, 0), (x, 0)))
   for x, radio in radios {
     drones[x].tiles[(x, 0)] = contents(x)
-    radio.run_until(edit drones[x], it => it.stage is :waiting(_))
+    radio.send_plan(edit drones[x])
     drones[x].tiles.clear()
   }
 

@@ -16,7 +16,7 @@ fn drone_at(tile: Xy) -> Drone {
 // comes just after the drone's DONE 0. Either way, the drone has to end up ready.
 fn race(port: net.Port, edit drone: Drone, revise: fn() fails io.Error) {
   radio = Radio(port)
-  radio.run_until(edit drone, it => it.stage is :waiting(_))
+  radio.send_plan(edit drone)
   radio.send(drone.request())
   until = Clock.monotonic() + 1us * Random.below(100)
   while Clock.monotonic() < until {}

@@ -3,9 +3,8 @@ import file_details
 import io
 import net
 import settings
-import tasks
 import ../src/drone { Drone }
-import ./rig { Radio, drone_between, path, publish, timed, with_server }
+import ./rig { Radio, drone_between, let_files_settle, path, publish, timed, with_server }
 
 const rows = 500
 const columns = 1000
@@ -17,7 +16,7 @@ fn publish_map() {
     for x in 1..columns { file_details.make_hard_link(path((0, y)), path((x, y))) }
   }
 
-  _ = tasks.sleep(4s)  // The server remembers the hashes of files that are this old.
+  let_files_settle()
 }
 
 // It flies along this row, and holds the first revision of each of its tiles.

@@ -9,6 +9,9 @@ pub fn path(tile: Xy) -> Path { "tiles/{tile.0}_{tile.1}.tile" }
 
 pub fn publish(tile: Xy, contents: [u8]) { io.save(path(tile), contents, durable: false) }
 
+// As in src/scene.tests.
+pub fn let_files_settle() { _ = tasks.sleep(4s) }
+
 pub fn center(tile: Xy) -> Xy { (tile.0 * 100 + 50, tile.1 * 100 + 50) }
 
 pub fn drone_between(from: Xy, to: Xy) -> Drone {
@@ -42,6 +45,10 @@ pub fn Radio.run_until(self, edit drone: Drone, condition: fn(Drone) -> Bool) {
   }
 }
 
+pub fn Radio.send_plan(self, edit drone: Drone) {
+  @run_until(edit drone, it => it.stage is :waiting(_))
+}
+
 pub fn Radio.load(self, edit drone: Drone, expected: Outcome) {
   @run_until(edit drone, it => it.outcome is not none)
   @send(drone.bye())
@@ -62,7 +69,7 @@ fn Radio.page(self, drone: Drone, number: u32, first: u32) -> Report {
 
 // Sends the plan if it has to, and collects every page.
 pub fn Radio.check(self, edit drone: Drone, number: u32, expected: Report) {
-  @run_until(edit drone, it => it.stage is :waiting(_))
+  @send_plan(edit drone)
   var report = @page(drone, number, 0)
   while report.gaps.size < report.gap_count {
     report.gaps.append(@page(drone, number, u32(report.gaps.size)).gaps)

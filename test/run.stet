@@ -4,7 +4,7 @@ import net
 import settings
 import tasks
 import ../src/drone { Drone, Gap, Leg, Report }
-import ./rig { Radio, center, drone_between, publish, timed, with_server }
+import ./rig { Radio, center, drone_between, let_files_settle, publish, timed, with_server }
 
 fn largest_tile(port: net.Port) {
   contents = List.filled_by(16 << 20, at => u8(at % 251))
@@ -18,7 +18,7 @@ fn largest_tile(port: net.Port) {
 fn revision(port: net.Port) {
   publish((0, 7), "hills")
   publish((1, 7), "roads")
-  _ = tasks.sleep(4s)
+  let_files_settle()
 
   var drone = drone_between((0, 7), (1, 7))
   radio = Radio(port)
@@ -64,7 +64,7 @@ fn most_legs(port: net.Port) {
 fn most_gaps(port: net.Port) {
   var drone = Drone { ..drone_between((0, 0), (99_999, 0)), pad_seconds: 1 }
   radio = Radio(port)
-  radio.run_until(edit drone, it => it.stage is :waiting(_))
+  radio.send_plan(edit drone)
   _ = tasks.sleep(1s)
   radio.run_until(edit drone, it => it.outcome is not none)
 
@@ -80,9 +80,7 @@ fn most_drones(port: net.Port) {
   hosts: [Host; 4] = ["127.0.0.2", "127.0.0.3", "127.0.0.4", "127.0.0.5"]
   radios = List.filled_by(256, i => Radio(port, hosts[i % 4]))
   var drones = List.filled(256, drone_between((0, 2), (4, 2))), extra = copy drones[0]
-  for i, radio in radios {
-    radio.run_until(edit drones[i], it => it.stage is :waiting(_))
-  }
+  for i, radio in radios { radio.send_plan(edit drones[i]) }
 
   Radio(port).load(edit extra, :refused(2))
   tasks.each(edit drones, (i, drone) => {
