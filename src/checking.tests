@@ -9,10 +9,10 @@ import ./scene {
 
 with scenarios
 
-// The tiles that `pilot` needs.
+// The tiles that `five_tile_drone` needs.
 const five: List<Xy> = [(0, 0), (1, 0), (2, 0), (1, 1), (2, 1)]
 
-fn pilot() -> Drone {
+fn five_tile_drone() -> Drone {
   Drone {
     pad_seconds: 300,
     capacity: 5000,
@@ -40,7 +40,7 @@ fn only_gap(gap: Gap) -> Report { Report { gap_count: 1, gaps: [gap] } }
 test "missing tiles are reported before anything is discarded" {
   with_five_tiles(() => {
     for tile in [(1, 0), (2, 1)] { remove_file(path(tile)) }
-    var drone = pilot()
+    var drone = five_tile_drone()
     for x in 0..5 { drone.tiles[(x, 9)] = contents(1000) }
     send_plan(edit drone)
 
@@ -62,7 +62,7 @@ test "missing tiles are reported before anything is discarded" {
 
 test "a report counts on the room that an outdated copy will free" {
   with_five_tiles(() => {
-    var drone = pilot()
+    var drone = five_tile_drone()
     drone.tiles[(2, 1)] = contents(4500, "old")
     send_plan(edit drone)
     expect page(drone, 1) == Report { loads: 5, bytes: 5000 }
@@ -72,7 +72,7 @@ test "a report counts on the room that an outdated copy will free" {
 
 test "once the pad time is up, a report still looks at the tiles that the drone lacks" {
   with_five_tiles(() => {
-    var drone = Drone { ..pilot(), pad_seconds: 1 }
+    var drone = Drone { ..five_tile_drone(), pad_seconds: 1 }
     for tile in five.filter(tile => tile != (1, 1)) { drone.tiles[tile] = contents(1000) }
     send_plan(edit drone)
     wait(2s)
@@ -103,7 +103,7 @@ test "every page with one number is of one report, whatever has changed" {
 
 test "numbers start at 1, and may skip but not go back" {
   with_five_tiles(() => {
-    var drone = pilot()
+    var drone = five_tile_drone()
     send_plan(edit drone)
     expect is_ignored(drone, 0)
     expect page(drone, 7).loads == 5 and is_ignored(drone, 6)
@@ -113,7 +113,7 @@ test "numbers start at 1, and may skip but not go back" {
 
 test "a check is ignored halfway through the plan, and during an order" {
   with_five_tiles(() => {
-    var drone = pilot()
+    var drone = five_tile_drone()
     for x in 0..50 { drone.tiles[(x, 9)] = contents(100) }
     run_until(edit drone, it => it.stage is :sending_plan(_, sent) and sent > 0)
     expect is_ignored(drone, 1)
@@ -127,8 +127,10 @@ test "a check is ignored halfway through the plan, and during an order" {
 
 test "a check gets the refusal that DONE 0 would" {
   with_five_tiles(() => {
-    var (drone, code) =
-      each((Drone { ..pilot(), pad_seconds: 0 }, u8(3)), (drone_through([0, 100_000]), u8(4)))
+    var (drone, code) = each(
+      (Drone { ..five_tile_drone(), pad_seconds: 0 }, u8(3)),
+      (drone_through([0, 100_000]), u8(4)),
+    )
     send_plan(edit drone)
     for number in [1, 1, 2] {
       expect ask("drone", drone.check(u32(number))) == drone.datagram(0x89, [code])
@@ -140,7 +142,7 @@ test "a check gets the refusal that DONE 0 would" {
 
 test "after a check, a part of the plan gets the answer that it would have had" {
   with_five_tiles(() => {
-    var drone = pilot()
+    var drone = five_tile_drone()
     run_until(edit drone, it => it.stage is :sending_plan(_, _))
     part = drone.request()
     send_plan(edit drone)
@@ -155,7 +157,7 @@ test "after a check, a part of the plan gets the answer that it would have had" 
 
 test "checks keep a session alive, even ignored ones, and the pad time runs on" {
   with_five_tiles(() => {
-    var drone = Drone { ..pilot(), pad_seconds: 70 }
+    var drone = Drone { ..five_tile_drone(), pad_seconds: 70 }
     send_plan(edit drone)
     wait(25s)
     expect page(drone, 2).loads == 5
@@ -169,7 +171,7 @@ test "checks keep a session alive, even ignored ones, and the pad time runs on" 
 
 test "a stranger's check, or a damaged one, doesn't replace the report" {
   with_five_tiles(() => {
-    var drone = pilot()
+    var drone = five_tile_drone()
     send_plan(edit drone)
     _ = page(drone, 1)
     expect ask("stranger", drone.check(2)) == drone.datagram(0x89, [1])
@@ -185,7 +187,7 @@ test "a stranger's check, or a damaged one, doesn't replace the report" {
 
 test "a tile that's revised after READY is counted to load, and a repeated DONE loads it" {
   with_five_tiles(() => {
-    var drone = pilot()
+    var drone = five_tile_drone()
     send_plan(edit drone)
     expect page(drone, 1) == Report { loads: 5, bytes: 5000 }
     expect drone.hear(ask("drone", drone.request())) and drone.order == 1
@@ -209,7 +211,7 @@ test "a tile that's revised after READY is counted to load, and a repeated DONE 
 test "a tile that won't fit is the same gap before and after loading" {
   with_five_tiles(() => {
     write_file(path((2, 1)), contents(3000))
-    var drone = Drone { ..pilot(), capacity: 4000 }
+    var drone = Drone { ..five_tile_drone(), capacity: 4000 }
     send_plan(edit drone)
     no_room = only_gap((1, 1, (2, 1), 2))
     expect page(drone, 1) == Report { ..no_room, loads: 4, bytes: 4000 }
@@ -220,7 +222,7 @@ test "a tile that won't fit is the same gap before and after loading" {
 
 test "a tile that's been tried three times is a gap until it's revised" {
   with_five_tiles(() => {
-    var drone = pilot()
+    var drone = five_tile_drone()
     run_until(edit drone, it => it.loads.last() == (2, 0))
     drone.bad_writes = 3
     expect finish(edit drone) == :uncovered([1])
@@ -232,7 +234,7 @@ test "a tile that's been tried three times is a gap until it's revised" {
 
 test "checks use none of a tile's three tries" {
   with_five_tiles(() => {
-    var drone = Drone { ..pilot(), bad_writes: 2 }
+    var drone = Drone { ..five_tile_drone(), bad_writes: 2 }
     send_plan(edit drone)
     for number in 1..=4 { expect page(drone, u32(number)).loads == 5 }
     expect finish(edit drone) == :ready and drone.loads.size == 7
@@ -243,7 +245,7 @@ test "sessions that check at once each have their own numbers and reports" {
   with_five_tiles(() => {
     _ = simulate(only: [], () => tasks.map_index(3, i => {
       name = "drone-{i}"
-      var drone = Drone { ..pilot(), capacity: 5000 - i * 1000 }
+      var drone = Drone { ..five_tile_drone(), capacity: 5000 - i * 1000 }
       send_plan(edit drone, name)
       report = page(drone, u32(9 - i), name: name)
       expect report.loads == 5 - i and report.gap_count == i
@@ -258,7 +260,7 @@ test "sessions that check at once each have their own numbers and reports" {
 type Small = Int where 1 <= it <= 5
 type Free = Int where 0 <= it <= 12
 type Spares = List<Spare> where it.size <= 8
-type Held = absent | current | outdated(Small)
+type FirstCopy = absent | current | outdated(Small)
 type Change = kept | removed | revised(Small)
 
 // `file` is the size of the server's copy, which is the same as the drone's if the sizes agree.
@@ -266,7 +268,7 @@ data Spare { size: Small, file: Small? }
 
 // `changes` are to its file, and each comes after a verdict. If it `is_failing`, it never arrives
 // before the first verdict.
-data Story { size: Small?, held: Held, is_failing: Bool, changes: [Change; 2] }
+data Story { size: Small?, held: FirstCopy, is_failing: Bool, changes: [Change; 2] }
 
 // Checks, loads, and compares the two. `files` is what the server has.
 fn expect_true_report(edit drone: Drone, number: u32, pace: Duration, files: Map<Xy, List<u8>>) {
@@ -305,7 +307,7 @@ fn change(edit files: Map<Xy, List<u8>>, tile: Xy, how: Change, letter: u8) {
 
 // Publishes the first files, and returns them with a drone that has the first copies.
 fn begin(stories: [Story; 5], spares: Spares, free: Free) -> (Drone, Map<Xy, List<u8>>) {
-  var drone = Drone { ..pilot(), pad_seconds: 3600 }, files = Map<Xy, List<u8>>()
+  var drone = Drone { ..five_tile_drone(), pad_seconds: 3600 }, files = Map<Xy, List<u8>>()
   for x, spare in spares {
     drone.tiles[(x, 9)] = List.filled(spare.size, u8('s'))
     if spare.file is some(size) { change(edit files, (x, 9), :revised(size), 's') }

@@ -102,16 +102,16 @@ fn read_page(body: [u8], number: u32, first: u32) -> Report? {
 }
 
 pub fn Drone.datagram(self, kind: u8, body: [u8]) -> List<u8> {
-  with_checksum(concat(["FC\x01", [kind], @token, body]))
+  add_checksum(concat(["FC\x01", [kind], @token, body]))
 }
 
-pub fn with_checksum(bytes: [u8]) -> List<u8> { concat([bytes, crc.crc32(0, bytes).be_bytes()]) }
+pub fn add_checksum(bytes: [u8]) -> List<u8> { concat([bytes, crc.crc32(0, bytes).be_bytes()]) }
 
 // Returns true if there's a new request to send.
 pub fn Drone.hear(edit self, datagram: [u8]) -> Bool {
   if datagram.size < 24 or datagram.size > 1200 { return false }
   body = datagram[..datagram.size - 4]
-  if with_checksum(body) != datagram { return false }
+  if add_checksum(body) != datagram { return false }
 
   @act_on(body) catch e { panic("the server sent a bad datagram: {e}") }
 }

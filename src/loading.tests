@@ -422,23 +422,23 @@ fn Network.exchange(edit self, edit drone: Drone) {
   for answer in @carry(1, answers) { _ = scene.hear(edit drone, answer) }
 }
 
-type Held = absent | outdated | current
+type Freshness = absent | outdated | current
 type Length = Int where 1 <= it <= 3000
 type Capacity = Int where 0 <= it <= 12_000
-data Column { size: Length, copy_size: Length, held: Held }
+data TileSetup { size: Length, copy_size: Length, freshness: Freshness }
 
 // The route needs columns 0 to 3, and not 4 or 5.
 test "on a bad network, the verdict is true and nothing needed is lost" (
-  world: [Column; 6],
+  world: [TileSetup; 6],
   free: Capacity,
   fates: Fates,
 ) {
   texts = List.filled_by(6, x => terrain(world[x].size, "{x}"))
   var drone = drone_through([0, 1, 3])
-  for x, column in world {
-    match column.held {
+  for x, setup in world {
+    match setup.freshness {
       :absent => {}
-      :outdated => drone.tiles[(x, 0)] = copy terrain(column.copy_size, "old").bytes
+      :outdated => drone.tiles[(x, 0)] = copy terrain(setup.copy_size, "old").bytes
       :current => drone.tiles[(x, 0)] = copy texts[x].bytes
     }
   }

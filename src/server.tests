@@ -1,7 +1,7 @@
 // How the server starts and stops, and how it opens and ends sessions.
 import runtime
 import server/scenarios { checkpoint, run_command, send_sigterm, wait }
-import ./drone { Drone, Outcome, with_checksum }
+import ./drone { Drone, Outcome, add_checksum }
 import ./scene { ask, drone_through, finish, outcome_for, run_until, send_plan, stall, with_tiles }
 
 with scenarios
@@ -38,8 +38,8 @@ test "a datagram that isn't a drone's gets no answer" {
     hello = loaded_drone().request()
     welcome = ask("drone", hello)
     expect ask("drone", welcome).is_empty()
-    expect ask("drone", with_checksum(hello[..hello.size - 5])).is_empty()
-    expect ask("drone", with_checksum(concat([hello[..hello.size - 4], "x"]))).is_empty()
+    expect ask("drone", add_checksum(hello[..hello.size - 5])).is_empty()
+    expect ask("drone", add_checksum(concat([hello[..hello.size - 4], "x"]))).is_empty()
     expect ask("drone", "GET / HTTP/1.1\r\n\r\n").is_empty()
   })
 }
