@@ -3,8 +3,8 @@ import tasks
 import server/scenarios { checkpoint, remove_file, wait, write_file }
 import ./drone { Drone, Gap, Leg, Outcome, Report, Xy }
 import ./scene {
-  answer_to, ask, columns, contents, drone_through, finish, next_verdict, page, path, publish,
-  run_until, send_plan, terrain, with_tiles,
+  Order, answer_to, ask, columns, contents, drone_through, finish, next_verdict, orders_for, page,
+  path, publish, run_until, send_plan, terrain, with_tiles,
 }
 
 with scenarios
@@ -57,6 +57,22 @@ test "missing tiles are reported before anything is discarded" {
       expect drone.loads.size == 3 and drone.discards.size == 3
       expect since.was_logged("no current copy: 2 tiles")
     }
+  })
+}
+
+test "a report counts the spares that then go, up to 128 to a DISCARD" {
+  (size, bounds) =
+    each((128, [0, 128].list()), (129, [0, 128, 129].list()), (256, [0, 128, 256].list()))
+  with_tiles([terrain(size)], () => {
+    spares: List<Xy> = List.filled_by(300, x => (x, 9))
+    var drone = Drone { ..drone_through([0, 0]), pad_seconds: 300, capacity: 300 }
+    for tile in spares { drone.tiles[tile] = [1] }
+    send_plan(edit drone)
+    expect page(drone, 1) == Report { loads: 1, bytes: size, discards: size }
+
+    discards =
+      List.filled_by(bounds.size - 1, at => Order.discard(copy spares[bounds[at]..bounds[at + 1]]))
+    expect orders_for(edit drone) == discards + [:load((0, 0))] and drone.outcome == :ready
   })
 }
 
@@ -150,8 +166,7 @@ test "after a check, a part of the plan gets the answer that it would have had" 
     expect ask("drone", part) == drone.datagram(0x82, u32(drone.plan().size).be_bytes())
 
     (total, code) = each((u32(1), u8(3)), (u32(0xffff_ffff), u8(4)))
-    other_size = drone.datagram(0x02, concat([total.be_bytes(), u32(0).be_bytes()]))
-    expect ask("drone", other_size) == drone.datagram(0x89, [code])
+    expect ask("drone", drone.plan_part(total, 0, [])) == drone.datagram(0x89, [code])
   })
 }
 
@@ -229,6 +244,23 @@ test "a tile that's been tried three times is a gap until it's revised" {
     expect page(drone, 1) == only_gap((1, 255, (2, 0), 3))
     write_file(path((2, 0)), contents(1000, "lake"))
     expect page(drone, 2) == Report { loads: 1, bytes: 1000 }
+  })
+}
+
+test "tries start again whenever a file's contents change, and only then" {
+  with_tiles(["a"], () => {
+    var drone = Drone { ..drone_through([0, 0]), pad_seconds: 300, bad_writes: 99 }
+    expect next_verdict(edit drone) == :uncovered([0]) and drone.loads.size == 3
+
+    publish(0, "a")
+    expect page(drone, 1) == only_gap((0, 255, (0, 0), 3))
+    expect next_verdict(edit drone) == :uncovered([0]) and drone.loads.size == 3
+
+    for (text, number, loads) in [("b", 2, 6), ("a", 3, 9)] {
+      publish(0, text)
+      expect page(drone, u32(number)) == Report { loads: 1, bytes: 1 }
+      expect next_verdict(edit drone) == :uncovered([0]) and drone.loads.size == loads
+    }
   })
 }
 

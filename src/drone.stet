@@ -54,10 +54,8 @@ pub type Gap = (Int, Int, Xy, Int)
 pub fn Drone.request(self) -> List<u8> {
   match @stage {
     :greeting => @datagram(0x01, [0; 24])
-    :sending_plan(plan, sent) => {
-      part = plan[sent..].first_items(1168)
-      @datagram(0x02, concat([u32(plan.size).be_bytes(), u32(sent).be_bytes(), part]))
-    }
+    :sending_plan(plan, sent) =>
+      @plan_part(u32(plan.size), u32(sent), plan[sent..].first_items(1168))
     :waiting(report) => @datagram(0x03, concat([@order.be_bytes(), report]))
     :receiving(transfer) => {
       var mask = u32(0)
@@ -68,6 +66,10 @@ pub fn Drone.request(self) -> List<u8> {
       @datagram(0x04, concat([@order.be_bytes(), u32(transfer.first).be_bytes(), mask.be_bytes()]))
     }
   }
+}
+
+pub fn Drone.plan_part(self, total: u32, offset: u32, bytes: [u8]) -> List<u8> {
+  @datagram(0x02, concat([total.be_bytes(), offset.be_bytes(), bytes]))
 }
 
 pub fn Drone.bye(self) -> List<u8> { @datagram(0x05, []) }

@@ -2,8 +2,8 @@
 import server/scenarios
 import ./drone { Drone }
 import ./scene {
-  ask, columns, drone_through, hear, let_files_settle, publish, run_until, send_plan, terrain,
-  text_of, with_tiles,
+  ask, columns, drone_through, finish, hear, let_files_settle, publish, run_until, send_plan,
+  terrain, text_of, with_tiles,
 }
 
 with scenarios
@@ -23,6 +23,20 @@ test "only a DONE with the latest order's number gets the next order, or the ver
     run_until(edit drone, it => it.outcome == :ready)
     for order in [0, 1, 3] { expect ask("drone", done(drone, u32(order))).is_empty() }
     expect ask("drone", drone.request()) == drone.datagram(0x87, [0, 0, 0, 2])
+  })
+}
+
+test "once orders have begun, a part of the plan gets no answer, even with another size" {
+  with_tiles(["a"], () => {
+    var drone = Drone { ..drone_through([0, 0]), pad_seconds: 300 }
+    plan = drone.plan()
+    run_until(edit drone, it => it.order == 1)
+    parts = [plan.size, plan.size + 1].map(size => drone.plan_part(u32(size), 0, plan))
+    for part in parts { expect ask("drone", part).is_empty() }
+
+    expect finish(edit drone) == :ready and text_of(drone, 0) == "a"
+    for part in parts { expect ask("drone", part).is_empty() }
+    expect ask("drone", drone.request()) == drone.datagram(0x87, [0, 0, 0, 1])
   })
 }
 

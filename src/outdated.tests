@@ -129,6 +129,22 @@ test "the look comes at the first DONE 0, and a later revision stays" {
   })
 }
 
+test "each check makes a look of its own, and DONE 0 goes by the files as they then are" {
+  with_tiles(["a"], discard_outdated: true, () => {
+    for tile in [(5, 5), (6, 5)] { write_file(path(tile), "a") }
+    var drone = Drone { ..drone_through([0, 0], holding: [(0, "a")]), pad_seconds: 300 }
+    drone.tiles[(5, 5)] = ['b']
+    drone.tiles[(6, 5)] = ['a']
+    send_plan(edit drone)
+    expect page(drone, 1) == Report { discards: 1 }
+    write_file(path((6, 5)), "c")
+    expect page(drone, 2) == Report { discards: 2 }
+    write_file(path((5, 5)), "b")
+    expect page(drone, 3) == Report { discards: 1 }
+    expect orders_for(edit drone) == [:discard([(6, 5)])] and drone.outcome == :ready
+  })
+}
+
 test "a look that found nothing isn't made again when DONE 0 is repeated" {
   with_depot(() => {
     var drone = drone_holding([current(5, 5), current(0, 0), current(1, 0)])

@@ -132,21 +132,17 @@ test "a plan in many parts is put together" {
   })
 }
 
-fn plan_part(drone: Drone, total: u32, offset: u32, bytes: Str) -> List<u8> {
-  drone.datagram(0x02, concat([total.be_bytes(), offset.be_bytes(), bytes]))
-}
-
 test "only the next part of a plan is taken, and the parts have to agree on its size" {
   with_tiles([], () => {
     var drone = loaded_drone()
     run_until(edit drone, it => it.stage is not :greeting)
     has_two = drone.datagram(0x82, [0, 0, 0, 2])
-    expect ask("drone", plan_part(drone, 6, 0, "ab")) == has_two
-    expect ask("drone", plan_part(drone, 6, 0, "ab")) == has_two
-    expect ask("drone", plan_part(drone, 6, 4, "ef")) == has_two
-    expect ask("drone", plan_part(drone, 6, 2, "too long")).is_empty()
+    expect ask("drone", drone.plan_part(6, 0, "ab")) == has_two
+    expect ask("drone", drone.plan_part(6, 0, "ab")) == has_two
+    expect ask("drone", drone.plan_part(6, 4, "ef")) == has_two
+    expect ask("drone", drone.plan_part(6, 2, "too long")).is_empty()
     expect ask("drone", drone.datagram(0x03, [0, 0, 0, 0])).is_empty()
-    expect ask("drone", plan_part(drone, 7, 2, "cd")) == refusal(drone, 3)
+    expect ask("drone", drone.plan_part(7, 2, "cd")) == refusal(drone, 3)
   })
 }
 
@@ -155,8 +151,8 @@ test "there's room for a plan with the most legs, spots and tiles, in the larges
     var drone = loaded_drone()
     run_until(edit drone, it => it.stage is not :greeting)
     size = u32(2 + 8 + 8 + 2 + 512 * (8 + 1 + 255 * 8) + 4 + 100_000 * (8 + 36))
-    expect ask("drone", plan_part(drone, size, 0, "x".repeat(1169))).is_empty()
-    expect ask("drone", plan_part(drone, size, 0, "x".repeat(1168)))
+    expect ask("drone", drone.plan_part(size, 0, "x".repeat(1169))).is_empty()
+    expect ask("drone", drone.plan_part(size, 0, "x".repeat(1168)))
       == drone.datagram(0x82, u32(1168).be_bytes())
   })
 }

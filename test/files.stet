@@ -1,10 +1,9 @@
 // Runs the built server with more drones at once than it may have open files.
-import exec
 import io
 import net
 import settings
 import tasks
-import ./rig { Radio, drone_between, publish, start_server, timed, with_server }
+import ./rig { Radio, drone_between, expect_exit, publish, start_server, timed, with_server }
 
 const count = 250
 
@@ -35,6 +34,5 @@ fn main() {
     with_server(port, max_files: max_files, () => timed("{max_files} files", () => crowd(port)))
   }
 
-  ending = tasks.limit_waits(10s, () => exec.wait_for_end(start_server(port, max_files: 10)))
-  if ending is not :exited(1) { panic("a server with no file to spare didn't exit") }
+  expect_exit(start_server(port, max_files: 10), 1)
 }

@@ -1,4 +1,5 @@
-// Runs the built server under a memory limit, with more tiles and hellos than it could remember.
+// Runs the built server under a memory limit, with more tiles, hellos and drones than it could
+// hold.
 import file_details
 import io
 import net
@@ -40,22 +41,13 @@ fn whole_map(port: net.Port) {
   if drone.loads != [(0, 0)] { panic("the loads differ") }
 }
 
-fn greet(radio: Radio) {
-  radio.send(drone_between((0, 0), (0, 0)).request())
-  for _ in 0..25 {
-    if radio.receive() is not none { return }
-  }
-
-  panic("a hello got no answer")
-}
-
 // Tiles and hellos are all that the server remembers once a session has ended. It's given more of
 // each than 16 MB could hold, and then has to load a tile that takes much of that.
 fn crowd(port: net.Port) {
   radio = Radio(port)
   for y in 1..=128 {
     fly_row(port, y)
-    for _ in 0..1000 { greet(radio) }
+    for _ in 0..1000 { radio.greet() }
   }
 
   publish((0, -1), List.filled(6 << 20, u8(1)))
@@ -63,9 +55,31 @@ fn crowd(port: net.Port) {
   Radio(port).load(edit drone, :ready)
 }
 
+// Eight drones each get as far as the LOAD of a 16 MiB tile, and there isn't memory for them all.
+fn largest_tiles(port: net.Port) {
+  for x in 0..8 { publish((x, 0), List.filled(16 << 20, u8(x))) }
+  radios = List.filled_by(8, _ => Radio(port))
+  var drones = List.filled_by(8, x => Drone { ..drone_between((x, 0), (x, 0)), pad_seconds: 300 })
+  for x, radio in radios {
+    radio.run_until(edit drones[x], it => it.order == 1 or it.outcome is not none)
+  }
+
+  refused = drones.count(drone => drone.outcome == :refused(1))
+  loading = drones.count(drone => drone.loads.size == 1)
+  if drones[0].loads.size != 1 or refused == 0 or refused + loading != 8 {
+    panic("{loading} drones got a LOAD, and {refused} were refused")
+  }
+
+  for x, radio in radios { radio.send(drones[x].bye()) }
+  var late = drone_between((7, 0), (7, 0))
+  Radio(port).load(edit late, :ready)
+  if late.loads != [(7, 0)] { panic("the loads differ") }
+}
+
 fn main() {
   port = settings.port("PORT") else panic("PORT isn't set")
   timed("publishing the map", publish_map)
   with_server(port, memory: "16M", () => timed("the smallest limit", () => crowd(port)))
   with_server(port, memory: "64M", () => timed("the whole map", () => whole_map(port)))
+  with_server(port, memory: "64M", () => timed("the largest tiles", () => largest_tiles(port)))
 }

@@ -55,6 +55,15 @@ pub fn Radio.load(self, edit drone: Drone, expected: Outcome) {
   if drone.outcome is some(outcome) and outcome != expected { panic("the outcome was {outcome}") }
 }
 
+pub fn Radio.greet(self) {
+  @send(drone_between((0, 0), (0, 0)).request())
+  for _ in 0..25 {
+    if @receive() is not none { return }
+  }
+
+  panic("a hello got no answer")
+}
+
 fn Radio.page(self, drone: Drone, number: u32, first: u32) -> Report {
   deadline = Clock.monotonic() + 1m
   while Clock.monotonic() < deadline {
@@ -85,11 +94,13 @@ pub fn timed<E>(name: Str, check: fn() fails E) fails E {
 }
 
 // `memory` is for STET_MEMORY, and `max_files` is the limit on open files, both soft and hard.
+// `log` is a file for its standard error.
 pub fn start_server(
   port: net.Port,
   more_options: [Text] = [],
   memory: Str? = none,
   max_files: Int? = none,
+  log: Path? = none,
 ) -> exec.Child {
   program = Env.get("PROGRAM") else panic("PROGRAM isn't set")
   options: List<Text> = [
@@ -104,6 +115,7 @@ pub fn start_server(
   ]
   command = exec.any_program(program, options + more_options)
   var start = exec.Start { output: :pipe, error: :inherit }
+  if log is some(file) { start.error = :file(file, :truncate) }
   if memory is some(value) { start.env.push(exec.Variable { name: "STET_MEMORY", value }) }
   if max_files is some(count) {
     start.limits.push(exec.ResourceLimit { resource: :files, soft: count, hard: count })
@@ -113,14 +125,20 @@ pub fn start_server(
   server
 }
 
+pub fn expect_exit(server: exec.Child, code: u8) {
+  ending = tasks.limit_waits(10s, () => exec.wait_for_end(server))
+  if ending != :exited(code) { panic("the server didn't exit with code {code}") }
+}
+
 pub fn with_server<E>(
   port: net.Port,
   more_options: [Text] = [],
   memory: Str? = none,
   max_files: Int? = none,
+  log: Path? = none,
   checks: fn() fails E,
 ) {
-  server = start_server(port, more_options, memory, max_files)
+  server = start_server(port, more_options, memory, max_files, log)
   if Exec.stream(server, :output)?.next() is none { panic("the server didn't start") }
 
   checks()
