@@ -1,5 +1,5 @@
-// A simulated drone, for the tests and for test/run.stet. It isn't part of the server. It's written
-// from PROTOCOL.md, and shares no code with the server, so that each checks the other.
+// A simulated drone, for the tests and for the scripts in test/. It isn't part of the server. It's
+// written from PROTOCOL.md, and shares no code with the server, so that each checks the other.
 import crc
 import cursor { Cursor }
 import sha256
@@ -26,7 +26,7 @@ pub data Drone {
 pub type Stage =
   | greeting
   | sending_plan(plan: List<u8>, sent: Int)
-  | waiting(report: List<u8>)
+  | waiting(stored: List<u8>)  // what its DONE says after the number
   | receiving(Transfer)
 
 pub data Transfer {
@@ -56,7 +56,7 @@ pub fn Drone.request(self) -> List<u8> {
     :greeting => @datagram(0x01, [0; 24])
     :sending_plan(plan, sent) =>
       @plan_part(u32(plan.size), u32(sent), plan[sent..].first_items(1168))
-    :waiting(report) => @datagram(0x03, concat([@order.be_bytes(), report]))
+    :waiting(stored) => @datagram(0x03, concat([@order.be_bytes(), stored]))
     :receiving(transfer) => {
       var mask = u32(0)
       for bit, has_arrived in transfer.window() {

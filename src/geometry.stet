@@ -163,12 +163,15 @@ fn is_clear(triangle: Triangle, grid: Grid, block: Block) -> Bool {
   for (from, to) in [(a, b), (b, c), (c, a)] {
     left = Direction { x: from.y - to.y, y: to.x - from.x }
     right = Direction { x: -left.x, y: -left.y }
-    if has_gap(triangle, grid, block, left) or has_gap(triangle, grid, block, right) { return true }
+    if is_clear_toward(triangle, grid, block, left)
+        or is_clear_toward(triangle, grid, block, right) {
+      return true
+    }
 
     for x in [Int(block.west), Int(block.east) + 1] {
       for y in [Int(block.south), Int(block.north) + 1] {
         to_corner = Direction { x: x * grid.tile_size - from.x, y: y * grid.tile_size - from.y }
-        if has_gap(triangle, grid, block, to_corner) { return true }
+        if is_clear_toward(triangle, grid, block, to_corner) { return true }
       }
     }
   }
@@ -177,7 +180,7 @@ fn is_clear(triangle: Triangle, grid: Grid, block: Block) -> Bool {
 }
 
 // Whether, going in this direction, the triangle ends more than the margin before the block begins.
-fn has_gap(triangle: Triangle, grid: Grid, block: Block, direction: Direction) -> Bool {
+fn is_clear_toward(triangle: Triangle, grid: Grid, block: Block, direction: Direction) -> Bool {
   claim every tile: Tile {
     if result and block.has(tile) { not is_near(triangle, tile, grid) }
   }

@@ -2,7 +2,7 @@
 import ./corridor { Corridor, needs }
 import ./coverage { Edition, Editions }
 import ./geometry { Tile }
-import ./reports { Holdings, after_discards, after_load, used_bytes }
+import ./declared { Holdings, after_discards, after_load, used_bytes }
 
 pub data Spare { tile: Tile, size: u32 }
 

@@ -9,7 +9,7 @@ import ./geometry { Grid, Tile }
 import ./layout
 import ./library { Snapshot }
 import ./plan { Plan }
-import ./reports { Reported, after_load, used_bytes }
+import ./declared { Declared, after_load, used_bytes }
 import ./sessions
 import ./wire { Answer, Check, Page, PlanPart, Refusal, Request, Token }
 
@@ -32,7 +32,7 @@ pub unique type Link {
   plan_size: u32 = 0,  // once it's all been received
   pub readonly check_number: u32 = 0,  // the highest that's been answered, or 0 before the first
   report: Report = Report { loads: 0, bytes: 0, discards: 0, gaps: [] },  // for that number
-  pub readonly reported: ProofOnly<Reported> = proof_only(reports.nothing_yet()),
+  pub readonly declared: ProofOnly<Declared> = proof_only(declared.nothing_yet()),
 } cleanup sessions.close(token)
   // A report is only replaced by one with a higher number, so no number is used for two.
   claim every method {
@@ -47,13 +47,13 @@ pub fn Link.new(socket: net.SocketId, drone: net.Peer, token: Token, grid: Grid)
 // **A drone is never told to discard a tile that its route needs.**
 spec fn Link.may_discard(self, tiles: [Tile]) -> Bool {
   every tile in tiles {
-    every leg in @reported.route { not needs(leg, tile, @grid) }
+    every leg in @declared.route { not needs(leg, tile, @grid) }
   }
 }
 
 // **A drone is never sent a tile that it has no room for.** Discards only count once they're done.
 spec fn Link.may_load(self, tile: Tile, edition: Edition) -> Bool {
-  used_bytes(after_load(@reported.held, tile, edition)) <= @reported.capacity
+  used_bytes(after_load(@declared.held, tile, edition)) <= @declared.capacity
 }
 
 // **All pages with one number are of one report.**
@@ -75,10 +75,10 @@ spec fn Link.may_send(self, answer: Answer) -> Bool {
 // only told that it's ready if that's true of every leg. The rule in main.stet says which
 // survey `current` has to come from.
 pub spec fn Link.may_announce(self, verdict: Verdict, current: Editions) -> Bool {
-  every at, leg in @reported.route {
+  every at, leg in @declared.route {
     every tile: Tile {
       if needs(leg, tile, @grid) {
-        (current.get(tile) is some(edition) and @reported.held.get(tile) == edition)
+        (current.get(tile) is some(edition) and @declared.held.get(tile) == edition)
           or (verdict is :uncovered(legs) and legs.has(at))
       }
     }
@@ -111,12 +111,12 @@ pub fn Link.receive_plan(edit self) -> (Plan, Check?) fails Ended | Refusal | No
       and any plan.parse(input) returned given { input == bytes and identical(result.0, given) }
   }
 
-  claim if succeeds { identical(@reported, reports.from_plan(result.0)) }
+  claim if succeeds { identical(@declared, declared.from_plan(result.0)) }
 
   (bytes, check) = @receive_parts()
   @plan_size = u32(bytes.size)
   given = cores.compute(() => plan.parse(bytes)) else fail NoAnswer {}
-  @reported = proof_only(reports.from_plan(given))
+  @declared = proof_only(declared.from_plan(given))
   (given, check)
 }
 
@@ -203,16 +203,16 @@ pub fn Link.send_page(self, check: Check) {
 // Returns once the drone has discarded them all.
 pub fn Link.discard(edit self, tiles: [Tile]) fails Ended {
   proved require @may_discard(tiles)
-  claim if succeeds { identical(@reported, (old @reported).with_discards(tiles)) }
+  claim if succeeds { identical(@declared, (old @declared).with_discards(tiles)) }
 
   spec var done = 0
   for batch in tiles.chunks(wire.max_discards) {
     invariant 0 <= done <= tiles.size
       and _rest.remaining() == tiles[done..].chunks(wire.max_discards).remaining()
-    invariant identical(@reported, (old @reported).with_discards(tiles[..done]))
+    invariant identical(@declared, (old @declared).with_discards(tiles[..done]))
 
     @discard_batch(batch)
-    proof reports.discards_join(old @reported.held, tiles[..done], batch)
+    proof declared.discards_join(old @declared.held, tiles[..done], batch)
     spec done += batch.size
   }
 }
@@ -231,14 +231,14 @@ pub fn Link.discard_batch(edit self, tiles: [Tile]) fails Ended {
       and @order == old @order + 1
       and last Link.receive returned :done(number, _)
       and number == @order
-      and identical(@reported, (old @reported).with_discards(tiles))
+      and identical(@declared, (old @declared).with_discards(tiles))
   }
 
   @order += 1
   order: Answer = :discard(@order, tiles)
   @send(order)
   while not (@reply_to(order) is :done(_, _)) {}
-  @reported = proof_only(@reported.with_discards(tiles))
+  @declared = proof_only(@declared.with_discards(tiles))
 }
 
 // Returns what the drone then holds of this tile, which may be its old copy, a damaged one or none.
@@ -261,7 +261,7 @@ pub fn Link.load(edit self, tile: Tile, snapshot: Snapshot, deadline: MonotonicT
       and last Link.receive returned :done(number, stored)
       and number == @order
       and result == stored
-      and identical(@reported, (old @reported).with_load(tile, stored))
+      and identical(@declared, (old @declared).with_load(tile, stored))
   }
 
   @order += 1
@@ -270,7 +270,7 @@ pub fn Link.load(edit self, tile: Tile, snapshot: Snapshot, deadline: MonotonicT
   loop {
     match @reply_to(order) {
       :done(_, stored) => {
-        @reported = proof_only(@reported.with_load(tile, stored))
+        @declared = proof_only(@declared.with_load(tile, stored))
         return stored
       }
       :ack(_, _) if Clock.monotonic() >= deadline => @send(:time_up(@order))

@@ -29,10 +29,10 @@ type Loading {
 
 // Whether this is a true record of what the drone has said.
 spec fn Loading.follows(self, link: Link) -> Bool {
-  @inventory.corridor.route == link.reported.route
+  @inventory.corridor.route == link.declared.route
     and @inventory.corridor.grid == link.grid
-    and @inventory.capacity == link.reported.capacity
-    and identical(@inventory.held, link.reported.held)
+    and @inventory.capacity == link.declared.capacity
+    and identical(@inventory.held, link.declared.held)
 }
 
 pub fn run(take link: Link, library: Library, discard_outdated: Bool) {
@@ -65,7 +65,7 @@ fn accept_plan(edit link: Link, library: Library, discard_outdated: Bool) -> Loa
   claim if succeeds { result.follows(link) }
   claim if succeeds {
     if result.listed is some(listed) {
-      discard_outdated and identical(link.reported.held, SpecMap.of(listed))
+      discard_outdated and identical(link.declared.held, SpecMap.of(listed))
     } else {
       not discard_outdated
     }
@@ -83,7 +83,7 @@ fn accept_plan(edit link: Link, library: Library, discard_outdated: Bool) -> Loa
   }) else fail NoAnswer {}
 
   // Saying this first keeps the loop's proof quick.
-  prove identical(loading.inventory.held, link.reported.held)
+  prove identical(loading.inventory.held, link.declared.held)
   var next = first_check
   while next is some(check) {
     invariant loading.follows(link)
@@ -103,7 +103,7 @@ fn Loading.answer(self, edit link: Link, library: Library, check: Check) fails N
   }
 
   claim link.order == old link.order and link.grid == old link.grid
-  claim identical(link.reported, old link.reported)
+  claim identical(link.declared, old link.declared)
 
   // A new number always gets a new report.
   claim before Link.keep_report(_, number, report) {
@@ -143,7 +143,7 @@ fn Loading.make_report(self, library: Library) -> Report fails NoAnswer {
 // An outdated copy of a needed tile stays until loading replaces it, so this is only about spares.
 fn Loading.discard_outdated(edit self, edit link: Link, library: Library, listed: Editions)
     fails Ended | NoAnswer {
-  proved require @follows(link), identical(link.reported.held, SpecMap.of(listed))
+  proved require @follows(link), identical(link.declared.held, SpecMap.of(listed))
   claim if succeeds { @follows(link) }
 
   // **No current copy is discarded here.** The look found a file that differs from each one.
@@ -152,7 +152,7 @@ fn Loading.discard_outdated(edit self, edit link: Link, library: Library, listed
       any Library.edition(source, asked) returned ours {
         source == library
           and asked == tile
-          and to.reported.held.get(tile) is some(its)
+          and to.declared.held.get(tile) is some(its)
           and its != ours
       }
     }
@@ -161,7 +161,7 @@ fn Loading.discard_outdated(edit self, edit link: Link, library: Library, listed
   // **No outdated spare is left,** unless the time ran out.
   claim if succeeds {
     @has_run_out_of_time() or every tile: Tile {
-      if link.reported.held.get(tile) is some(its) and not @inventory.corridor.tiles.has(tile) {
+      if link.declared.held.get(tile) is some(its) and not @inventory.corridor.tiles.has(tile) {
         has_passed_look(library, tile, its)
       }
     }

@@ -8,20 +8,20 @@ import ./plan { Plan }
 // All the tiles in a drone's storage.
 pub type Holdings = SpecMap<Tile, Edition>
 
-pub spec data Reported { route: List<Leg>, capacity: Int, held: Holdings }
+pub spec data Declared { route: List<Leg>, capacity: Int, held: Holdings }
 
-pub spec fn nothing_yet() -> Reported { Reported { route: [], capacity: 0, held: Holdings() } }
+pub spec fn nothing_yet() -> Declared { Declared { route: [], capacity: 0, held: Holdings() } }
 
-pub spec fn from_plan(given: Plan) -> Reported {
-  Reported { route: given.route, capacity: given.capacity, held: SpecMap.of(given.held) }
+pub spec fn from_plan(given: Plan) -> Declared {
+  Declared { route: given.route, capacity: given.capacity, held: SpecMap.of(given.held) }
 }
 
-pub spec fn Reported.with_discards(self, tiles: [Tile]) -> Reported {
-  Reported { ..self, held: after_discards(@held, tiles) }
+pub spec fn Declared.with_discards(self, tiles: [Tile]) -> Declared {
+  Declared { ..self, held: after_discards(@held, tiles) }
 }
 
-pub spec fn Reported.with_load(self, tile: Tile, stored: Edition?) -> Reported {
-  Reported { ..self, held: after_load(@held, tile, stored) }
+pub spec fn Declared.with_load(self, tile: Tile, stored: Edition?) -> Declared {
+  Declared { ..self, held: after_load(@held, tile, stored) }
 }
 
 pub spec fn used_bytes(held: Holdings) -> Int { held.entry_list().sum(entry => entry.value.size) }
