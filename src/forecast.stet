@@ -111,7 +111,7 @@ fn Rehearsal.load(edit self, tile: Tile, edition: Edition) {
   proved require @inventory.corridor.tiles.has(tile)
 
   if not @should_load(tile, edition) { return }
-  @discards += @inventory.make_room(tile, edition.size).size
+  @discards += @inventory.remove_next_spares(tile, edition.size).size
   @inventory.record(tile, edition)
   @loads += 1
   @bytes += edition.size

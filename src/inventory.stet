@@ -109,9 +109,9 @@ pub fn Inventory.size_of(self, tile: Tile) -> u32 {
   if @needed.get(tile) is some(edition) { edition.size } else { 0 }
 }
 
-// Returns the tiles that the drone has to discard, or the first `max_count` of them, and counts
-// those as gone.
-pub fn Inventory.make_room(
+// Returns the spares that are next to go for this tile to fit, and counts them as gone. It stops at
+// `max_count`, so more may have to follow.
+pub fn Inventory.remove_next_spares(
   edit self,
   tile: Tile,
   size: u32,

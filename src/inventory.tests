@@ -9,7 +9,7 @@ fn drone_with(capacity: Size) -> Inventory {
 fn discards(capacity: Size, x: i32, size: u32) -> List<i32>? {
   var inventory = drone_with(capacity)
   if not inventory.could_fit(tile(x), size) { return none }
-  inventory.make_room(tile(x), size).map(gone => gone.x)
+  inventory.remove_next_spares(tile(x), size).map(gone => gone.x)
 }
 
 test "spare tiles go in the drone's order, and only as many as it takes" {
@@ -43,6 +43,6 @@ test "spares are removed in the drone's order, and a needed tile never is" {
 test "a removed spare's room is free, and the other spares still go in the drone's order" {
   var inventory = drone_with(40)
   expect inventory.remove_spares(Set.of([tile(8)])) == [tile(8)]
-  expect inventory.make_room(tile(1), 10).is_empty()
-  expect inventory.make_room(tile(1), 30) == [tile(7), tile(9)]
+  expect inventory.remove_next_spares(tile(1), 10).is_empty()
+  expect inventory.remove_next_spares(tile(1), 30) == [tile(7), tile(9)]
 }

@@ -200,26 +200,9 @@ pub fn Link.send_page(self, check: Check) {
   if check.number == @check_number { @send(:report(check.page_of(@report))) }
 }
 
-// Returns once the drone has discarded them all.
+// Gives one order, and returns once the drone has done it.
 pub fn Link.discard(edit self, tiles: [Tile]) fails Ended {
-  proved require @may_discard(tiles)
-  claim if succeeds { identical(@declared, (old @declared).with_discards(tiles)) }
-
-  spec var done = 0
-  for batch in tiles.chunks(wire.max_discards) {
-    invariant 0 <= done <= tiles.size
-      and _rest.remaining() == tiles[done..].chunks(wire.max_discards).remaining()
-    invariant identical(@declared, (old @declared).with_discards(tiles[..done]))
-
-    @discard_batch(batch)
-    proof declared.discards_join(old @declared.held, tiles[..done], batch)
-    spec done += batch.size
-  }
-}
-
-// Gives one order, so there mustn't be more than `wire.max_discards`.
-pub fn Link.discard_batch(edit self, tiles: [Tile]) fails Ended {
-  proved require @may_discard(tiles)
+  proved require @may_discard(tiles), tiles.size <= wire.max_discards
 
   // Tiles only count as gone once the drone has done a new order that names just those.
   claim before Link.send(_, answer) {

@@ -3,6 +3,7 @@ import cores
 import io
 import ./corridor { Corridor }
 import ./coverage { Edition, Editions, is_exact }
+import ./declared
 import ./forecast { Report }
 import ./gaps { Lacking, Reason }
 import ./geometry { Tile }
@@ -147,12 +148,12 @@ fn Loading.discard_outdated(edit self, edit link: Link, library: Library, listed
   claim if succeeds { @follows(link) }
 
   // **No current copy is discarded here.** The look found a file that differs from each one.
-  claim before Link.discard(to, tiles) {
-    every tile in tiles {
+  claim before Link.send(_, answer) {
+    answer is :discard(_, tiles) and every tile in tiles {
       any Library.edition(source, asked) returned ours {
         source == library
           and asked == tile
-          and to.declared.held.get(tile) is some(its)
+          and (old link.declared.held).get(tile) is some(its)
           and its != ours
       }
     }
@@ -168,7 +169,20 @@ fn Loading.discard_outdated(edit self, edit link: Link, library: Library, listed
   }
 
   outdated = @find_outdated(library, listed)
-  if @has_time() { link.discard(@inventory.remove_spares(outdated)) }
+  if not @has_time() { return }
+
+  // Once these have begun, they all go, whatever the time.
+  tiles = @inventory.remove_spares(outdated)
+  spec var done = 0
+  for batch in tiles.chunks(wire.max_discards) {
+    invariant 0 <= done <= tiles.size
+      and _rest.remaining() == tiles[done..].chunks(wire.max_discards).remaining()
+    invariant identical(link.declared, (old link.declared).with_discards(tiles[..done]))
+
+    link.discard(batch)
+    proof declared.discards_join(old link.declared.held, tiles[..done], batch)
+    spec done += batch.size
+  }
 }
 
 // A spare of which the server has no current copy may have come from another depot, so it isn't
@@ -405,9 +419,9 @@ fn Loading.load(edit self, edit link: Link, library: Library, tile: Tile, expect
   claim identical(@inventory.corridor, old @inventory.corridor)
 
   // Tiles are only discarded here to make room for this one, at the size that was read.
-  claim before Link.discard_batch(_, tiles) {
+  claim before Link.discard(_, tiles) {
     last Library.read(_, asked) returned found
-      and last Inventory.make_room(_, wanted, size, _) returned gone
+      and last Inventory.remove_next_spares(_, wanted, size, _) returned gone
       and asked == tile
       and wanted == tile
       and size == found.edition.size
@@ -415,7 +429,7 @@ fn Loading.load(edit self, edit link: Link, library: Library, tile: Tile, expect
   }
 
   // **Once the pad time is up, no new order loads a tile or makes room for one.**
-  claim before Link.discard_batch(_, _) { is_still_before(old @deadline) }
+  claim before Link.discard(_, _) { is_still_before(old @deadline) }
   claim before Link.load(_, _, _, _) { is_still_before(old @deadline) }
 
   if not @should_load(tile, expected) { return }
@@ -429,12 +443,13 @@ fn Loading.load(edit self, edit link: Link, library: Library, tile: Tile, expect
   while @should_load(tile, snapshot.edition) {
     invariant @follows(link) and identical(@inventory.corridor, old @inventory.corridor)
 
-    spares = @inventory.make_room(tile, snapshot.edition.size, max_count: wire.max_discards)
+    spares =
+      @inventory.remove_next_spares(tile, snapshot.edition.size, max_count: wire.max_discards)
     if spares.is_empty() {
       @count_attempt(tile, snapshot.edition)
       @inventory.record(tile, link.load(tile, snapshot, @deadline))
     } else {
-      link.discard_batch(spares)
+      link.discard(spares)
     }
   }
 }

@@ -40,8 +40,19 @@ claim never uses Link.announce except [loading.Loading.conclude]
 
 // **A current copy is only discarded to make room. Once the pad time is up, no new order does that
 // or loads a tile.** Those are by the claims of these two.
-claim never uses Link.discard_batch except [loading.Loading.load, loading.Loading.discard_outdated]
+claim never uses Link.discard except [loading.Loading.load, loading.Loading.discard_outdated]
 claim never uses Link.load except [loading.Loading.load]
+
+// A new way to give an order would get round the claims above, so each sender is listed here.
+claim never uses Link.send except [
+  Link.announce,
+  Link.discard,
+  Link.load,
+  Link.receive_parts,
+  Link.refuse,
+  Link.send_page,
+  Link.wait_for_start,
+]
 
 // **A shortage of open files never counts as a missing tile,** by the claims of these three.
 claim never uses files except [Library.edition, Library.size, Library.read, io.Folder.open_to_read]
