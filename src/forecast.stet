@@ -7,13 +7,14 @@ import ./coverage { Edition, Editions, holds_current }
 import ./gaps { Gap, Lacking, has_gap }
 import ./geometry { Tile }
 import ./inventory { Inventory }
+import ./tries { Tries }
 
 pub data Report { loads: Int, bytes: Int, discards: Int, gaps: List<Gap> }
 
 type Rehearsal {
   inventory: Inventory,
   current: Editions,
-  given_up: Set<Tile>,
+  tries: read Tries,
   loads: Int = 0,
   bytes: Int = 0,
   discards: Int = 0,
@@ -25,12 +26,12 @@ type Rehearsal {
       and (@loads > old @loads or identical(@inventory.needed, old @inventory.needed))
   }
 
-// `current` is from a survey of the whole corridor, and `given_up` has the tiles whose current
-// editions have no tries left. `outdated` has the spares that would be discarded before any load.
+// `current` is from a survey of the whole corridor. `outdated` has the spares that would be
+// discarded before any load.
 pub fn report(
   inventory: Inventory,
   current: Editions,
-  given_up: Set<Tile>,
+  tries: Tries,
   has_time: Bool,
   outdated: Set<Tile> = Set(),
 ) -> Report {
@@ -54,7 +55,7 @@ pub fn report(
     result.loads == 0 and result.bytes == 0 and result.discards == 0
   }
 
-  var rehearsal = Rehearsal { inventory, current, given_up }
+  var rehearsal = Rehearsal { inventory, current, tries }
   if has_time and not outdated.is_empty() { rehearsal.discard_outdated(outdated) }
   while has_time and rehearsal.has_more_to_load() {
     invariant identical(rehearsal.inventory.corridor, inventory.corridor)
@@ -104,7 +105,7 @@ fn Rehearsal.take_turn(edit self, tile: Tile, edit may_shrink: List<Tile>) {
 fn Rehearsal.should_load(self, tile: Tile, edition: Edition) -> Bool {
   @inventory.needed.get(tile) != edition
     and @inventory.could_fit(tile, edition.size)
-    and not @given_up.has(tile)
+    and not @tries.has_given_up(tile, edition)
 }
 
 fn Rehearsal.load(edit self, tile: Tile, edition: Edition) {
@@ -132,8 +133,9 @@ fn Rehearsal.find_lacking(self) -> Lacking {
   var lacking: Lacking = Map()
   for tile in @inventory.corridor.tiles {
     if coverage.is_covered(@inventory.needed, @current, tile) { continue }
-    size = @current.get(tile)?.size
-    lacking[tile] = gaps.reason_for(@inventory, tile, size, @given_up.has(tile))
+    edition = @current.get(tile)
+    is_given_up = edition is some(it) and @tries.has_given_up(tile, it)
+    lacking[tile] = gaps.reason_for(@inventory, tile, edition?.size, is_given_up)
   }
 
   lacking

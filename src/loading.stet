@@ -10,22 +10,17 @@ import ./geometry { Tile }
 import ./inventory { Inventory }
 import ./library { Library }
 import ./link { Ended, Link }
+import ./tries { Tries }
 import ./wire { Check, Refusal }
-
-// A tile that keeps failing is given up on, so that the drone hears of it before its time is up.
-const max_attempts = 3
 
 // How soon a revision on an earlier leg is noticed, while later ones are loading.
 const look_back_period = 10s
-
-// How often the latest edition of a tile has been tried.
-data Attempts { edition: Edition, count: Int }
 
 type Loading {
   inventory: Inventory,
   deadline: MonotonicTime,
   listed: Editions?,  // what the plan lists as held, while its outdated spares have yet to go
-  attempts: Map<Tile, Attempts> = Map(),
+  tries: Tries = Tries(),
 }
 
 // Whether this is a true record of what the drone has said.
@@ -135,9 +130,8 @@ fn Loading.make_report(self, library: Library) -> Report fails NoAnswer {
 
   outdated = if @listed is some(listed) { @find_outdated(library, listed) } else { Set<Tile>() }
   current = library.survey(@inventory.corridor.tiles)
-  given_up = Set.of(current.keys().filter(tile => @has_given_up(tile, current[tile])))
   has_time = @has_time()
-  cores.compute(() => forecast.report(@inventory, current, given_up, has_time, outdated))
+  cores.compute(() => forecast.report(@inventory, current, @tries, has_time, outdated))
     else fail NoAnswer {}
 }
 
@@ -243,7 +237,12 @@ fn Loading.load_in_order(edit self, edit link: Link, library: Library) fails End
 
   tiles = @inventory.corridor.tiles.keys()
   var may_shrink = tiles.filter(tile => @inventory.needed.has(tile)).reversed()
-  given_up = @attempts.filter((_, past) => past.count >= max_attempts)
+
+  // Making room for a tile that's been given up on would reorder the loads by the drone's pace,
+  // which no report can know, so a look back passes over it. This is taken just once because a
+  // report is only made between rounds, and assumes that every transfer works. None speaks for a
+  // round in which a tile is given up on, so that tile keeps its turn.
+  given_up = @tries.only_given_up()
   var look_back_at = Clock.monotonic() + look_back_period
   for at, tile in tiles {
     @take_turn(edit link, library, tile, edit may_shrink)
@@ -251,8 +250,9 @@ fn Loading.load_in_order(edit self, edit link: Link, library: Library) fails End
     began = Clock.monotonic()
     if began < look_back_at { continue }
     for earlier in tiles[..=at] {
-      // Making room for this would reorder the loads by the drone's pace, which no report can know.
-      if given_up.get(earlier) is some(past) and @look_at(library, earlier) == past.edition {
+      if given_up.has_tried(earlier)
+          and @look_at(library, earlier) is some(edition)
+          and given_up.has_given_up(earlier, edition) {
         continue
       }
 
@@ -357,7 +357,7 @@ fn Loading.find_lacking(self, library: Library, surveyed: Set<Tile>, current: Ed
       lacking[tile] = @late_reason(library, tile) catch io.Error(_) { :no_copy }
     } else if not coverage.is_covered(@inventory.needed, current, tile) {
       edition = current.get(tile)
-      is_given_up = edition is some(it) and @has_given_up(tile, it)
+      is_given_up = edition is some(it) and @tries.has_given_up(tile, it)
       lacking[tile] = gaps.reason_for(@inventory, tile, edition?.size, is_given_up)
     }
   }
@@ -368,7 +368,7 @@ fn Loading.find_lacking(self, library: Library, surveyed: Set<Tile>, current: Ed
 // Once the time is up, hashing the rest of a corridor could hold up the session for minutes. So
 // this goes by the file's size, unless the tile has been tried.
 fn Loading.late_reason(self, library: Library, tile: Tile) -> Reason fails io.Error | NoAnswer {
-  is_given_up = @attempts.has(tile) and @has_given_up(tile, library.edition(tile))
+  is_given_up = @tries.has_tried(tile) and @tries.has_given_up(tile, library.edition(tile))
   gaps.reason_for(@inventory, tile, library.size(tile), is_given_up)
 }
 
@@ -376,7 +376,7 @@ fn Loading.late_reason(self, library: Library, tile: Tile) -> Reason fails io.Er
 spec fn Loading.is_settled(self, tile: Tile, edition: Edition) -> Bool {
   @inventory.needed.get(tile) == edition
     or @inventory.needed_with(tile, edition.size) > @inventory.capacity
-    or (@attempts.get(tile) is some(past) and past.edition == edition and past.count >= 3)
+    or (@tries.tallies.get(tile) is some(past) and past.edition == edition and past.count >= 3)
 }
 
 spec fn Loading.has_run_out_of_time(self) -> Bool {
@@ -394,23 +394,11 @@ spec fn is_still_before(deadline: MonotonicTime) -> Bool {
 fn Loading.should_load(self, tile: Tile, edition: Edition) -> Bool {
   @inventory.needed.get(tile) != edition
     and @inventory.could_fit(tile, edition.size)
-    and not @has_given_up(tile, edition)
+    and not @tries.has_given_up(tile, edition)
     and @has_time()
 }
 
 fn Loading.has_time(self) -> Bool { Clock.monotonic() < @deadline }
-
-fn Loading.has_given_up(self, tile: Tile, edition: Edition) -> Bool {
-  @attempts_at(tile, edition) >= max_attempts
-}
-
-fn Loading.attempts_at(self, tile: Tile, edition: Edition) -> Int {
-  if @attempts.get(tile) is some(past) and past.edition == edition { past.count } else { 0 }
-}
-
-fn Loading.count_attempt(edit self, tile: Tile, edition: Edition) {
-  @attempts[tile] = Attempts { edition, count: @attempts_at(tile, edition) + 1 }
-}
 
 fn Loading.load(edit self, edit link: Link, library: Library, tile: Tile, expected: Edition)
     fails Ended | NoAnswer {
@@ -435,7 +423,7 @@ fn Loading.load(edit self, edit link: Link, library: Library, tile: Tile, expect
   if not @should_load(tile, expected) { return }
   snapshot = library.read(tile) catch io.Error(problem) {
     Log.line("a tile can't be sent: {problem}")
-    return @count_attempt(tile, expected)
+    return @tries.add(tile, expected)
   }
 
   // It may have been revised just now. If a try fails, the next comes before any later tile can
@@ -446,7 +434,7 @@ fn Loading.load(edit self, edit link: Link, library: Library, tile: Tile, expect
     spares =
       @inventory.remove_next_spares(tile, snapshot.edition.size, max_count: wire.max_discards)
     if spares.is_empty() {
-      @count_attempt(tile, snapshot.edition)
+      @tries.add(tile, snapshot.edition)
       @inventory.record(tile, link.load(tile, snapshot, @deadline))
     } else {
       link.discard(spares)
