@@ -13,7 +13,7 @@ pub data Report { loads: Int, bytes: Int, discards: Int, gaps: List<Gap> }
 
 type Rehearsal {
   inventory: Inventory,
-  current: Editions,
+  current: read Editions,
   tries: read Tries,
   loads: Int = 0,
   bytes: Int = 0,

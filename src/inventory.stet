@@ -4,7 +4,7 @@ import ./coverage { Edition, Editions }
 import ./geometry { Tile }
 import ./declared { Holdings, after_discards, after_load, used_bytes }
 
-pub data Spare { tile: Tile, size: u32 }
+pub data Spare { tile: Tile, edition: Edition }
 
 pub type Inventory {
   pub readonly corridor: Corridor,
@@ -18,9 +18,7 @@ pub type Inventory {
   claim every tile: Tile {
     @needed.get(tile) == if @corridor.tiles.has(tile) { @held.get(tile) } else { none }
   }
-  claim every spare in @spare {
-    @held.get(spare.tile) is some(edition) and edition.size == spare.size
-  }
+  claim every spare in @spare { @held.get(spare.tile) == spare.edition }
   claim every tile: Tile {
     if @held.has(tile) { @corridor.tiles.has(tile) or has_spare(@spare, tile) }
   }
@@ -28,7 +26,7 @@ pub type Inventory {
   claim @needed_bytes + @spare_bytes == used_bytes(@held)
   claim every spare in @spare { not @corridor.tiles.has(spare.tile) }
   claim @needed_bytes == @needed.values().sum(edition => edition.size)
-  claim @spare_bytes == @spare.sum(spare => spare.size)
+  claim @spare_bytes == @spare.sum(spare => spare.edition.size)
 
 spec fn are_distinct(spare: [Spare]) -> Bool {
   every later in 0..spare.size {
@@ -49,7 +47,7 @@ pub fn Inventory.new(take corridor: Corridor, capacity: Size, held: Editions) ->
   for tile, edition in held {
     // Each spare is a tile that has been passed, so the next one is new.
     invariant every each in spare {
-      not _rest.has(each.tile) and held.get(each.tile) is some(its) and its.size == each.size
+      not _rest.has(each.tile) and held.get(each.tile) == each.edition
     }
 
     invariant are_distinct(spare)  // so discarding one leaves the others held
@@ -59,20 +57,20 @@ pub fn Inventory.new(take corridor: Corridor, capacity: Size, held: Editions) ->
     }
 
     invariant needed.values().sum(each => each.size)
-        + spare.sum(each => each.size)
+        + spare.sum(each => each.edition.size)
         + used_bytes(_rest)
       == used_bytes(SpecMap.of(held))
 
     if corridor.tiles.has(tile) {
       needed[tile] = edition
     } else {
-      spare.push(Spare { tile, size: edition.size })
+      spare.push(Spare { tile, edition })
     }
   }
 
   spare.reverse()
   needed_bytes = needed.values().sum(edition => Int(edition.size))
-  spare_bytes = spare.sum(each => Int(each.size))
+  spare_bytes = spare.sum(each => Int(each.edition.size))
   Inventory {
     corridor,
     capacity,
@@ -91,7 +89,7 @@ pub spec fn Inventory.needed_with(self, tile: Tile, size: Int) -> Int {
 }
 
 pub spec fn Inventory.has_room(self, tile: Tile, size: Int) -> Bool {
-  @needed_with(tile, size) + @spare.sum(spare => spare.size) <= @capacity
+  @needed_with(tile, size) + @spare.sum(spare => spare.edition.size) <= @capacity
 }
 
 // Whether it would fit once all the spare tiles had gone.
@@ -148,7 +146,7 @@ pub fn Inventory.remove_next_spares(
   var discarded = List<Tile>()
   while @room_for(tile) < size and discarded.size < max_count {
     spare = @spare.pop() else panic("it fits without the spare tiles")
-    @spare_bytes -= spare.size
+    @spare_bytes -= spare.edition.size
     @held = proof_only(@held.without(spare.tile))
     discarded.push(spare.tile)
   }
@@ -188,11 +186,10 @@ pub fn Inventory.remove_spares(edit self, tiles: Set<Tile>) -> List<Tile> {
     invariant @spare.is_prefix_of(old @spare)
     invariant identical(@held, after_discards(old @held, discarded))
     invariant every gone in discarded { tiles.has(gone) and not @corridor.tiles.has(gone) }
-    invariant every each in @spare { @held.get(each.tile) is some(its) and its.size == each.size }
+    invariant every each in @spare { @held.get(each.tile) == each.edition }
 
     invariant every each in kept {
-      @held.get(each.tile) is some(its)
-        and its.size == each.size
+      @held.get(each.tile) == each.edition
         and not tiles.has(each.tile)
         and not @corridor.tiles.has(each.tile)
         and not has_spare(@spare, each.tile)
@@ -211,10 +208,11 @@ pub fn Inventory.remove_spares(edit self, tiles: Set<Tile>) -> List<Tile> {
     }
 
     invariant @needed_bytes + @spare_bytes == used_bytes(@held)
-    invariant @spare_bytes == @spare.sum(each => each.size) + kept.sum(each => each.size)
+    invariant @spare_bytes
+      == @spare.sum(each => each.edition.size) + kept.sum(each => each.edition.size)
 
     if tiles.has(spare.tile) {
-      @spare_bytes -= spare.size
+      @spare_bytes -= spare.edition.size
       @held = proof_only(@held.without(spare.tile))
       discarded.push(spare.tile)
     } else {

@@ -16,12 +16,7 @@ import ./wire { Check, Refusal }
 // How soon a revision on an earlier leg is noticed, while later ones are loading.
 const look_back_period = 10s
 
-type Loading {
-  inventory: Inventory,
-  deadline: MonotonicTime,
-  listed: Editions?,  // what the plan lists as held, while its outdated spares have yet to go
-  tries: Tries = Tries(),
-}
+type Loading { inventory: Inventory, deadline: MonotonicTime, tries: Tries = Tries() }
 
 // Whether this is a true record of what the drone has said.
 spec fn Loading.follows(self, link: Link) -> Bool {
@@ -31,23 +26,19 @@ spec fn Loading.follows(self, link: Link) -> Bool {
     and identical(@inventory.held, link.declared.held)
 }
 
-pub fn run(take link: Link, library: Library, discard_outdated: Bool) {
+// `clears_outdated` is the option --discard-outdated.
+pub fn run(take link: Link, library: Library, clears_outdated: Bool) {
   // With the option, outdated spares are discarded once, before any loading. Without it, they
   // aren't.
-  claim Loading.discard_outdated.calls.size <= if discard_outdated { 1 } else { 0 }
-  claim before Loading.serve(_, _, _) {
-    not discard_outdated or Loading.discard_outdated returned _
-  }
+  claim Loading.discard_outdated.calls.size <= if clears_outdated { 1 } else { 0 }
+  claim before Loading.serve(_, _, _) { not clears_outdated or Loading.discard_outdated returned _ }
 
   {
-    var loading = accept_plan(edit link, library, discard_outdated) catch Refusal(reason) {
+    var loading = accept_plan(edit link, library, clears_outdated) catch Refusal(reason) {
       return link.refuse(reason)
     }
 
-    if loading.listed.take() is some(listed) {
-      loading.discard_outdated(edit link, library, listed)
-    }
-
+    if clears_outdated { loading.discard_outdated(edit link, library) }
     loading.serve(edit link, library)
   } catch e {
     match e {
@@ -57,15 +48,8 @@ pub fn run(take link: Link, library: Library, discard_outdated: Bool) {
 }
 
 // Answers checks until the drone asks for its first order.
-fn accept_plan(edit link: Link, library: Library, discard_outdated: Bool) -> Loading {
+fn accept_plan(edit link: Link, library: Library, clears_outdated: Bool) -> Loading {
   claim if succeeds { result.follows(link) }
-  claim if succeeds {
-    if result.listed is some(listed) {
-      discard_outdated and identical(link.declared.held, SpecMap.of(listed))
-    } else {
-      not discard_outdated
-    }
-  }
 
   (given, first_check) = link.receive_plan()
   (grid, opened_at) = (link.grid, link.opened_at)
@@ -74,7 +58,6 @@ fn accept_plan(edit link: Link, library: Library, discard_outdated: Bool) -> Loa
     Loading {
       inventory: Inventory(corridor, given.capacity, given.held),
       deadline: opened_at + given.pad_time,
-      listed: if discard_outdated { given.held } else { none },
     }
   }) else fail NoAnswer {}
 
@@ -84,14 +67,16 @@ fn accept_plan(edit link: Link, library: Library, discard_outdated: Bool) -> Loa
   while next is some(check) {
     invariant loading.follows(link)
 
-    loading.answer(edit link, library, check)
+    loading.answer(edit link, library, check, counts_outdated: clears_outdated)
     next = link.wait_for_start()
   }
 
   loading
 }
 
-fn Loading.answer(self, edit link: Link, library: Library, check: Check) fails NoAnswer {
+// `counts_outdated` says that outdated spares would be discarded before any loading.
+fn Loading.answer(self, edit link: Link, library: Library, check: Check, counts_outdated: Bool)
+    fails NoAnswer {
   // **A check gives no order,** and changes nothing that loading goes by. It only reads `self`, so
   // it uses no try.
   claim before Link.send(_, answer) {
@@ -110,12 +95,15 @@ fn Loading.answer(self, edit link: Link, library: Library, check: Check) fails N
     link.check_number == max(check.number, old link.check_number)
   }
 
-  if check.number > link.check_number { link.keep_report(check.number, @make_report(library)) }
+  if check.number > link.check_number {
+    link.keep_report(check.number, @make_report(library, counts_outdated))
+  }
+
   link.send_page(check)
 }
 
 // Unlike a verdict, it needs every tile's file even once the time is up, to give the reasons.
-fn Loading.make_report(self, library: Library) -> Report fails NoAnswer {
+fn Loading.make_report(self, library: Library, counts_outdated: Bool) -> Report fails NoAnswer {
   claim before forecast.report(inventory, current, _, _, _) {
     identical(inventory, @inventory)
       and last Library.survey(source, asked) returned found
@@ -128,7 +116,7 @@ fn Loading.make_report(self, library: Library) -> Report fails NoAnswer {
     any forecast.report returned made { identical(result, made) }
   }
 
-  outdated = if @listed is some(listed) { @find_outdated(library, listed) } else { Set<Tile>() }
+  outdated = if counts_outdated { @find_outdated(library) } else { Set<Tile>() }
   current = library.survey(@inventory.corridor.tiles)
   has_time = @has_time()
   cores.compute(() => forecast.report(@inventory, current, @tries, has_time, outdated))
@@ -136,9 +124,8 @@ fn Loading.make_report(self, library: Library) -> Report fails NoAnswer {
 }
 
 // An outdated copy of a needed tile stays until loading replaces it, so this is only about spares.
-fn Loading.discard_outdated(edit self, edit link: Link, library: Library, listed: Editions)
-    fails Ended | NoAnswer {
-  proved require @follows(link), identical(link.declared.held, SpecMap.of(listed))
+fn Loading.discard_outdated(edit self, edit link: Link, library: Library) fails Ended | NoAnswer {
+  proved require @follows(link)
   claim if succeeds { @follows(link) }
 
   // **No current copy is discarded here.** The look found a file that differs from each one.
@@ -162,7 +149,7 @@ fn Loading.discard_outdated(edit self, edit link: Link, library: Library, listed
     }
   }
 
-  outdated = @find_outdated(library, listed)
+  outdated = @find_outdated(library)
   if not @has_time() { return }
 
   // Once these have begun, they all go, whatever the time.
@@ -181,32 +168,33 @@ fn Loading.discard_outdated(edit self, edit link: Link, library: Library, listed
 
 // A spare of which the server has no current copy may have come from another depot, so it isn't
 // outdated, and is nothing to log. Once the time is up, no more files are read.
-fn Loading.find_outdated(self, library: Library, listed: Editions) -> Set<Tile> fails NoAnswer {
+fn Loading.find_outdated(self, library: Library) -> Set<Tile> fails NoAnswer {
   claim if succeeds {
     every tile in result {
       any Library.edition(source, asked) returned ours {
-        source == library and asked == tile and listed.get(tile) is some(its) and its != ours
+        source == library
+          and asked == tile
+          and @inventory.held.get(tile) is some(its)
+          and its != ours
       }
     }
   }
 
   claim if succeeds {
-    @has_run_out_of_time() or every tile, its in listed {
-      @inventory.corridor.tiles.has(tile) or result.has(tile) or has_passed_look(library, tile, its)
+    @has_run_out_of_time() or every spare in @inventory.spare {
+      result.has(spare.tile) or has_passed_look(library, spare.tile, spare.edition)
     }
   }
 
   var outdated = Set<Tile>()
-  for tile, its in listed {
-    invariant @has_run_out_of_time() or every seen, edition in listed {
-      _rest.has(seen)
-        or @inventory.corridor.tiles.has(seen)
-        or outdated.has(seen)
-        or has_passed_look(library, seen, edition)
+  for at, spare in reverse @inventory.spare {  // That's the drone's order.
+    invariant @has_run_out_of_time() or every seen in @inventory.spare[at..] {
+      outdated.has(seen.tile) or has_passed_look(library, seen.tile, seen.edition)
     }
 
-    if @inventory.corridor.tiles.has(tile) { continue }
-    if @look_at(library, tile) is some(ours) and ours != its { outdated.add(tile) }
+    if @look_at(library, spare.tile) is some(ours) and ours != spare.edition {
+      outdated.add(spare.tile)
+    }
   }
 
   outdated
@@ -224,7 +212,9 @@ fn Loading.serve(edit self, edit link: Link, library: Library) fails Ended | NoA
   loop {
     @load_in_order(edit link, library)
     if not @conclude(link, library) { continue }
-    while link.wait_for_repeat() is some(check) { @answer(edit link, library, check) }
+    while link.wait_for_repeat() is some(check) {
+      @answer(edit link, library, check, counts_outdated: false)
+    }
   }
 }
 

@@ -12,12 +12,12 @@ import ./sessions { Sessions }
 import ./wire { Answer, Envelope }
 
 // Returns true if it was canceled, and false if the socket failed.
-pub fn serve(socket: net.Socket, library: Library, grid: Grid, discard_outdated: Bool) -> Bool {
+pub fn serve(socket: net.Socket, library: Library, grid: Grid, clears_outdated: Bool) -> Bool {
   tasks.workers<Link>(
     max_tasks: tasks.unlimited,  // A full pool would stop receiving, so `sessions` sets the limit.
     limits: tasks.request_limits,
     () => next_session(socket, grid),
-    link => loading.run(link, library, discard_outdated),
+    link => loading.run(link, library, clears_outdated),
   )
   tasks.is_canceled()
 }
