@@ -3,23 +3,27 @@ import cores
 import io
 import ./corridor { Corridor }
 import ./coverage { Edition, Editions, is_exact }
-import ./declared
-import ./forecast { Report }
+import ./checks
 import ./gaps { Lacking, Reason }
 import ./geometry { Tile }
 import ./inventory { Inventory }
 import ./library { Library }
 import ./link { Ended, Link }
+import ./outdated
 import ./tries { Tries }
-import ./wire { Check, Refusal }
+import ./wire { Refusal }
 
 // How soon a revision on an earlier leg is noticed, while later ones are loading.
 const look_back_period = 10s
 
-type Loading { inventory: Inventory, deadline: MonotonicTime, tries: Tries = Tries() }
+pub type Loading {
+  pub inventory: Inventory,
+  pub readonly deadline: MonotonicTime,  // when the pad time is up
+  pub readonly tries: Tries = Tries(),
+}
 
 // Whether this is a true record of what the drone has said.
-spec fn Loading.follows(self, link: Link) -> Bool {
+pub spec fn Loading.follows(self, link: Link) -> Bool {
   @inventory.corridor.route == link.declared.route
     and @inventory.corridor.grid == link.grid
     and @inventory.capacity == link.declared.capacity
@@ -30,15 +34,15 @@ spec fn Loading.follows(self, link: Link) -> Bool {
 pub fn run(take link: Link, library: Library, clears_outdated: Bool) {
   // With the option, outdated spares are discarded once, before any loading. Without it, they
   // aren't.
-  claim Loading.discard_outdated.calls.size <= if clears_outdated { 1 } else { 0 }
-  claim before Loading.serve(_, _, _) { not clears_outdated or Loading.discard_outdated returned _ }
+  claim outdated.discard.calls.size <= if clears_outdated { 1 } else { 0 }
+  claim before Loading.serve(_, _, _) { not clears_outdated or outdated.discard returned _ }
 
   {
     var loading = accept_plan(edit link, library, clears_outdated) catch Refusal(reason) {
       return link.refuse(reason)
     }
 
-    if clears_outdated { loading.discard_outdated(edit link, library) }
+    if clears_outdated { outdated.discard(edit loading, edit link, library) }
     loading.serve(edit link, library)
   } catch e {
     match e {
@@ -67,143 +71,11 @@ fn accept_plan(edit link: Link, library: Library, clears_outdated: Bool) -> Load
   while next is some(check) {
     invariant loading.follows(link)
 
-    loading.answer(edit link, library, check, counts_outdated: clears_outdated)
+    checks.answer(loading, edit link, library, check, counts_outdated: clears_outdated)
     next = link.wait_for_start()
   }
 
   loading
-}
-
-// `counts_outdated` says that outdated spares would be discarded before any loading.
-fn Loading.answer(self, edit link: Link, library: Library, check: Check, counts_outdated: Bool)
-    fails NoAnswer {
-  // **A check gives no order,** and changes nothing that loading goes by. It only reads `self`, so
-  // it uses no try.
-  claim before Link.send(_, answer) {
-    answer is :report(page) and page.number == check.number and page.first == check.first
-  }
-
-  claim link.order == old link.order and link.grid == old link.grid
-  claim identical(link.declared, old link.declared)
-
-  // A new number always gets a new report.
-  claim before Link.keep_report(_, number, report) {
-    number == check.number and last Loading.make_report returned made and identical(report, made)
-  }
-
-  claim if succeeds {
-    link.check_number == max(check.number, old link.check_number)
-  }
-
-  if check.number > link.check_number {
-    link.keep_report(check.number, @make_report(library, counts_outdated))
-  }
-
-  link.send_page(check)
-}
-
-// Unlike a verdict, it needs every tile's file even once the time is up, to give the reasons.
-fn Loading.make_report(self, library: Library, counts_outdated: Bool) -> Report fails NoAnswer {
-  claim before forecast.report(inventory, current, _, _, _) {
-    identical(inventory, @inventory)
-      and last Library.survey(source, asked) returned found
-      and source == library
-      and asked == @inventory.corridor.tiles
-      and identical(current, found)
-  }
-
-  claim if succeeds {
-    any forecast.report returned made { identical(result, made) }
-  }
-
-  outdated = if counts_outdated { @find_outdated(library) } else { Set<Tile>() }
-  current = library.survey(@inventory.corridor.tiles)
-  has_time = @has_time()
-  cores.compute(() => forecast.report(@inventory, current, @tries, has_time, outdated))
-    else fail NoAnswer {}
-}
-
-// An outdated copy of a needed tile stays until loading replaces it, so this is only about spares.
-fn Loading.discard_outdated(edit self, edit link: Link, library: Library) fails Ended | NoAnswer {
-  proved require @follows(link)
-  claim if succeeds { @follows(link) }
-
-  // **No current copy is discarded here.** The look found a file that differs from each one.
-  claim before Link.send(_, answer) {
-    answer is :discard(_, tiles) and every tile in tiles {
-      any Library.edition(source, asked) returned ours {
-        source == library
-          and asked == tile
-          and (old link.declared.held).get(tile) is some(its)
-          and its != ours
-      }
-    }
-  }
-
-  // **No outdated spare is left,** unless the time ran out.
-  claim if succeeds {
-    @has_run_out_of_time() or every tile: Tile {
-      if link.declared.held.get(tile) is some(its) and not @inventory.corridor.tiles.has(tile) {
-        has_passed_look(library, tile, its)
-      }
-    }
-  }
-
-  outdated = @find_outdated(library)
-  if not @has_time() { return }
-
-  // Once these have begun, they all go, whatever the time.
-  tiles = @inventory.remove_spares(outdated)
-  spec var done = 0
-  for batch in tiles.chunks(wire.max_discards) {
-    invariant 0 <= done <= tiles.size
-      and _rest.remaining() == tiles[done..].chunks(wire.max_discards).remaining()
-    invariant identical(link.declared, (old link.declared).with_discards(tiles[..done]))
-
-    link.discard(batch)
-    proof declared.discards_join(old link.declared.held, tiles[..done], batch)
-    spec done += batch.size
-  }
-}
-
-// A spare of which the server has no current copy may have come from another depot, so it isn't
-// outdated, and is nothing to log. Once the time is up, no more files are read.
-fn Loading.find_outdated(self, library: Library) -> Set<Tile> fails NoAnswer {
-  claim if succeeds {
-    every tile in result {
-      any Library.edition(source, asked) returned ours {
-        source == library
-          and asked == tile
-          and @inventory.held.get(tile) is some(its)
-          and its != ours
-      }
-    }
-  }
-
-  claim if succeeds {
-    @has_run_out_of_time() or every spare in @inventory.spare {
-      result.has(spare.tile) or has_passed_look(library, spare.tile, spare.edition)
-    }
-  }
-
-  var outdated = Set<Tile>()
-  for at, spare in reverse @inventory.spare {  // That's the drone's order.
-    invariant @has_run_out_of_time() or every seen in @inventory.spare[at..] {
-      outdated.has(seen.tile) or has_passed_look(library, seen.tile, seen.edition)
-    }
-
-    if @look_at(library, spare.tile) is some(ours) and ours != spare.edition {
-      outdated.add(spare.tile)
-    }
-  }
-
-  outdated
-}
-
-// Whether a look found this same edition in the tile's file, or found no current copy.
-spec fn has_passed_look(library: Library, tile: Tile, edition: Edition) -> Bool {
-  Library.edition(library, tile) returned edition
-    or Library.edition(library, tile) failed io.Error(_)
 }
 
 fn Loading.serve(edit self, edit link: Link, library: Library) fails Ended | NoAnswer {
@@ -213,7 +85,7 @@ fn Loading.serve(edit self, edit link: Link, library: Library) fails Ended | NoA
     @load_in_order(edit link, library)
     if not @conclude(link, library) { continue }
     while link.wait_for_repeat() is some(check) {
-      @answer(edit link, library, check, counts_outdated: false)
+      checks.answer(self, edit link, library, check, counts_outdated: false)
     }
   }
 }
@@ -279,7 +151,7 @@ fn Loading.take_turn(
 
 // Returns none if the time is up, or the tile can't be read. If it's a needed one, the survey in
 // `conclude` logs that.
-fn Loading.look_at(self, library: Library, tile: Tile) -> Edition? fails NoAnswer {
+pub fn Loading.look_at(self, library: Library, tile: Tile) -> Edition? fails NoAnswer {
   if not @has_time() { return none }
   library.edition(tile) catch io.Error(_) { none }
 }
@@ -369,7 +241,7 @@ spec fn Loading.is_settled(self, tile: Tile, edition: Edition) -> Bool {
     or (@tries.tallies.get(tile) is some(past) and past.edition == edition and past.count >= 3)
 }
 
-spec fn Loading.has_run_out_of_time(self) -> Bool {
+pub spec fn Loading.has_run_out_of_time(self) -> Bool {
   any Clock.monotonic returned now { now >= @deadline }
 }
 
@@ -388,7 +260,7 @@ fn Loading.should_load(self, tile: Tile, edition: Edition) -> Bool {
     and @has_time()
 }
 
-fn Loading.has_time(self) -> Bool { Clock.monotonic() < @deadline }
+pub fn Loading.has_time(self) -> Bool { Clock.monotonic() < @deadline }
 
 fn Loading.load(edit self, edit link: Link, library: Library, tile: Tile, expected: Edition)
     fails Ended | NoAnswer {

@@ -14,6 +14,7 @@ import ./hashes { Hashes }
 import ./library { Library }
 import ./link { Link }
 import ./loading
+import ./outdated
 import ./server
 import ./sessions { Sessions }
 
@@ -40,7 +41,7 @@ claim never uses Link.announce except [loading.Loading.conclude]
 
 // **A current copy is only discarded to make room. Once the pad time is up, no new order does that
 // or loads a tile.** Those are by the claims of these two.
-claim never uses Link.discard except [loading.Loading.load, loading.Loading.discard_outdated]
+claim never uses Link.discard except [loading.Loading.load, outdated.discard]
 claim never uses Link.load except [loading.Loading.load]
 
 // A new way to give an order would get round the claims above, so each sender is listed here.
