@@ -1,25 +1,25 @@
-// A session from its plan to its verdict.
-import cores
+// Loads a drone with the tiles that it lacks, and has it discard spares to make room for them.
 import io
-import ./corridor { Corridor }
-import ./coverage { Edition, Editions, is_exact }
-import ./checks
-import ./gaps { Lacking, Reason }
+import ./coverage { Edition }
 import ./geometry { Tile }
 import ./inventory { Inventory }
 import ./library { Library }
 import ./link { Ended, Link }
-import ./outdated
 import ./tries { Tries }
-import ./wire { Refusal }
+import ./wire
 
 // How soon a revision on an earlier leg is noticed, while later ones are loading.
 const look_back_period = 10s
 
+// What a session goes by once it has the drone's plan.
 pub type Loading {
   pub inventory: Inventory,
   pub readonly deadline: MonotonicTime,  // when the pad time is up
   pub readonly tries: Tries = Tries(),
+}
+
+pub fn Loading.new(take inventory: Inventory, deadline: MonotonicTime) -> Loading {
+  Loading { inventory, deadline }
 }
 
 // Whether this is a true record of what the drone has said.
@@ -30,70 +30,10 @@ pub spec fn Loading.follows(self, link: Link) -> Bool {
     and identical(@inventory.held, link.declared.held)
 }
 
-// `clears_outdated` is the option --discard-outdated.
-pub fn run(take link: Link, library: Library, clears_outdated: Bool) {
-  // With the option, outdated spares are discarded once, before any loading. Without it, they
-  // aren't.
-  claim outdated.discard.calls.size <= if clears_outdated { 1 } else { 0 }
-  claim before Loading.serve(_, _, _) { not clears_outdated or outdated.discard returned _ }
-
-  {
-    var loading = accept_plan(edit link, library, clears_outdated) catch Refusal(reason) {
-      return link.refuse(reason)
-    }
-
-    if clears_outdated { outdated.discard(edit loading, edit link, library) }
-    loading.serve(edit link, library)
-  } catch e {
-    match e {
-      Ended(_) | NoAnswer(_) => {}
-    }
-  }
-}
-
-// Answers checks until the drone asks for its first order.
-fn accept_plan(edit link: Link, library: Library, clears_outdated: Bool) -> Loading {
-  claim if succeeds { result.follows(link) }
-
-  (given, first_check) = link.receive_plan()
-  (grid, opened_at) = (link.grid, link.opened_at)
-  loading = cores.compute(() => {
-    corridor = Corridor.of(given.route, grid) catch _ { fail Refusal.too_large }
-    Loading {
-      inventory: Inventory(corridor, given.capacity, given.held),
-      deadline: opened_at + given.pad_time,
-    }
-  }) else fail NoAnswer {}
-
-  // Saying this first keeps the loop's proof quick.
-  prove identical(loading.inventory.held, link.declared.held)
-  var next = first_check
-  while next is some(check) {
-    invariant loading.follows(link)
-
-    checks.answer(loading, edit link, library, check, counts_outdated: clears_outdated)
-    next = link.wait_for_start()
-  }
-
-  loading
-}
-
-fn Loading.serve(edit self, edit link: Link, library: Library) fails Ended | NoAnswer {
-  proved require @follows(link)
-
-  loop {
-    @load_in_order(edit link, library)
-    if not @conclude(link, library) { continue }
-    while link.wait_for_repeat() is some(check) {
-      checks.answer(self, edit link, library, check, counts_outdated: false)
-    }
-  }
-}
-
 // Gives each tile a turn, beginning with the first leg's. Now and then it goes back over the
 // earlier ones, so that a revision there doesn't wait until later legs have used up the time.
 // forecast.stet rehearses this order, and has to change with it.
-fn Loading.load_in_order(edit self, edit link: Link, library: Library) fails Ended | NoAnswer {
+pub fn Loading.load_in_order(edit self, edit link: Link, library: Library) fails Ended | NoAnswer {
   proved require @follows(link)
   claim if succeeds { @follows(link) }
 
@@ -150,95 +90,10 @@ fn Loading.take_turn(
 }
 
 // Returns none if the time is up, or the tile can't be read. If it's a needed one, the survey in
-// `conclude` logs that.
+// `verdicts.conclude` logs that.
 pub fn Loading.look_at(self, library: Library, tile: Tile) -> Edition? fails NoAnswer {
   if not @has_time() { return none }
   library.edition(tile) catch io.Error(_) { none }
-}
-
-// Sends the verdict, or returns false if there's more to load. Any tile may have been revised since
-// the last survey, so every verdict needs one of its own, even one that's repeated.
-fn Loading.conclude(self, link: Link, library: Library) -> Bool fails NoAnswer {
-  proved require @follows(link)
-
-  // The rule in main.stet rests on this.
-  claim before Link.send(to, answer) {
-    if answer is :verdict(_, verdict) {
-      last Library.survey returned current and to.may_announce(verdict, current)
-    }
-  }
-
-  // **Any verdict is exact for that survey,** which looked for every needed tile that the drone
-  // has.
-  claim before Link.send(_, answer) {
-    if answer is :verdict(_, verdict) {
-      last Library.survey(source, asked) returned current
-        and source == library
-        and @inventory.needed.all((tile, _) => asked.has(tile))
-        and last coverage.judge returned verdict
-        and is_exact(verdict, @inventory.corridor, @inventory.needed, current)
-    }
-  }
-
-  // **A revised tile is loaded again.** There's no verdict while a tile that the drone lacks, or
-  // has an older copy of, could still be loaded.
-  claim before Link.send(_, _) {
-    @has_run_out_of_time()
-      or (last Library.survey(_, asked) returned current
-        and asked == @inventory.corridor.tiles
-        and every tile, edition in current { @is_settled(tile, edition) })
-  }
-
-  // Once the time is up, a tile that the drone lacks stays uncovered, whatever its file holds.
-  tiles = if @has_time() { @inventory.corridor.tiles } else { Set.of(@inventory.needed.keys()) }
-  current = library.survey(tiles)
-  for tile, edition in current {
-    invariant @has_run_out_of_time()
-      or every seen, its in current { _rest.has(seen) or @is_settled(seen, its) }
-
-    if @should_load(tile, edition) { return false }
-  }
-
-  verdict = coverage.judge(@inventory.corridor, @inventory.needed, current)
-  link.announce(verdict)
-  if link.drone.endpoint() is some(drone) {
-    // The verdict has been sent, so it's logged even if the server is stopped during this.
-    lacking = @find_lacking(library, tiles, current) catch NoAnswer(_) { Map() }
-    Log.line(gaps.with_reasons("{drone}: {verdict}", lacking))
-  }
-
-  true
-}
-
-// `current` is from a survey of just the tiles in `surveyed`, which include all that the drone has.
-fn Loading.find_lacking(self, library: Library, surveyed: Set<Tile>, current: Editions) -> Lacking
-    fails NoAnswer {
-  var lacking: Lacking = Map()
-  for tile in @inventory.corridor.tiles {
-    if not surveyed.has(tile) {
-      lacking[tile] = @late_reason(library, tile) catch io.Error(_) { :no_copy }
-    } else if not coverage.is_covered(@inventory.needed, current, tile) {
-      edition = current.get(tile)
-      is_given_up = edition is some(it) and @tries.has_given_up(tile, it)
-      lacking[tile] = gaps.reason_for(@inventory, tile, edition?.size, is_given_up)
-    }
-  }
-
-  lacking
-}
-
-// Once the time is up, hashing the rest of a corridor could hold up the session for minutes. So
-// this goes by the file's size, unless the tile has been tried.
-fn Loading.late_reason(self, library: Library, tile: Tile) -> Reason fails io.Error | NoAnswer {
-  is_given_up = @tries.has_tried(tile) and @tries.has_given_up(tile, library.edition(tile))
-  gaps.reason_for(@inventory, tile, library.size(tile), is_given_up)
-}
-
-// Whether the drone has this edition, or has no room for it, or it has been tried three times.
-spec fn Loading.is_settled(self, tile: Tile, edition: Edition) -> Bool {
-  @inventory.needed.get(tile) == edition
-    or @inventory.needed_with(tile, edition.size) > @inventory.capacity
-    or (@tries.tallies.get(tile) is some(past) and past.edition == edition and past.count >= 3)
 }
 
 pub spec fn Loading.has_run_out_of_time(self) -> Bool {
@@ -253,7 +108,7 @@ spec fn is_still_before(deadline: MonotonicTime) -> Bool {
     and after Library.read returned _ { Clock.monotonic returned _ }
 }
 
-fn Loading.should_load(self, tile: Tile, edition: Edition) -> Bool {
+pub fn Loading.should_load(self, tile: Tile, edition: Edition) -> Bool {
   @inventory.needed.get(tile) != edition
     and @inventory.could_fit(tile, edition.size)
     and not @tries.has_given_up(tile, edition)

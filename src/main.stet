@@ -13,10 +13,12 @@ import ./geometry { Grid, Margin, TileSize }
 import ./hashes { Hashes }
 import ./library { Library }
 import ./link { Link }
-import ./loading
+import ./loading { Loading }
 import ./outdated
 import ./server
 import ./sessions { Sessions }
+import ./stages
+import ./verdicts
 
 data Options is cli.Cli {
   listen: net.Address,     // where drones send their datagrams
@@ -27,7 +29,7 @@ data Options is cli.Cli {
 }
 
 // **A verdict is true of a survey that began after the drone's latest request.**
-claim before Link.send(to, answer) inside loading.run {
+claim before Link.send(to, answer) inside stages.run {
   if answer is :verdict(_, verdict) {
     last Library.survey returned current
       and to.may_announce(verdict, current)
@@ -37,12 +39,12 @@ claim before Link.send(to, answer) inside loading.run {
 }
 
 // Its claims say that a verdict is exact, and isn't given too soon.
-claim never uses Link.announce except [loading.Loading.conclude]
+claim never uses Link.announce except [verdicts.conclude]
 
 // **A current copy is only discarded to make room. Once the pad time is up, no new order does that
 // or loads a tile.** Those are by the claims of these two.
-claim never uses Link.discard except [loading.Loading.load, outdated.discard]
-claim never uses Link.load except [loading.Loading.load]
+claim never uses Link.discard except [Loading.load, outdated.discard]
+claim never uses Link.load except [Loading.load]
 
 // A new way to give an order would get round the claims above, so each sender is listed here.
 claim never uses Link.send except [

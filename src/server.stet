@@ -7,8 +7,8 @@ import server/config
 import ./geometry { Grid }
 import ./library { Library }
 import ./link { Link }
-import ./loading
 import ./sessions { Sessions }
+import ./stages
 import ./wire { Answer, Envelope }
 
 // Returns true if it was canceled, and false if the socket failed.
@@ -17,7 +17,7 @@ pub fn serve(socket: net.Socket, library: Library, grid: Grid, clears_outdated: 
     max_tasks: tasks.unlimited,  // A full pool would stop receiving, so `sessions` sets the limit.
     limits: tasks.request_limits,
     () => next_session(socket, grid),
-    link => loading.run(link, library, clears_outdated),
+    link => stages.run(link, library, clears_outdated),
   )
   tasks.is_canceled()
 }
