@@ -1,13 +1,11 @@
 // Works out what loading would do, by rehearsing it on a copy of the drone's inventory.
-//
-// How many spares go depends on the order of the loads. So the steps here have the names and the
-// order of those in loading.stet, and have to change with them.
 import ./corridor { needs }
 import ./coverage { Edition, Editions, holds_current }
 import ./gaps { Gap, Lacking, has_gap }
 import ./geometry { Tile }
 import ./inventory { Inventory }
 import ./tries { Tries }
+import ./turns { Loader, Round }
 
 pub data Report { loads: Int, bytes: Int, discards: Int, gaps: List<Gap> }
 
@@ -25,6 +23,10 @@ type Rehearsal {
       and @loads >= old @loads
       and (@loads > old @loads or identical(@inventory.needed, old @inventory.needed))
   }
+
+Rehearsal is Loader {
+  fn inventory_now(self) -> read Inventory { @inventory }
+}
 
 // `current` is from a survey of the whole corridor. `outdated` has the spares that would be
 // discarded before any load.
@@ -85,27 +87,19 @@ fn Rehearsal.has_more_to_load(self) -> Bool {
 }
 
 fn Rehearsal.load_in_order(edit self) {
-  tiles = @inventory.corridor.tiles.keys()
-  var may_shrink = tiles.filter(tile => @inventory.needed.has(tile)).reversed()
-  for tile in tiles { @take_turn(tile, edit may_shrink) }
-}
-
-fn Rehearsal.take_turn(edit self, tile: Tile, edit may_shrink: List<Tile>) {
-  proved require @inventory.corridor.tiles.has(tile)
-
-  edition = @current.get(tile) else return
-  while not @inventory.could_fit(tile, edition.size) and may_shrink.pop() is some(other) {
-    revision = @current.get(other) else continue
-    if revision.size < @inventory.size_of(other) { @load(other, revision) }
+  var round = Round(@inventory)
+  for tile in turns.in_order(@inventory) {
+    round.take_turn(
+      edit self,
+      tile,
+      (rehearsal, next) => rehearsal.current.get(next),
+      (edit rehearsal, next, edition) => rehearsal.load(next, edition),
+    )
   }
-
-  @load(tile, edition)
 }
 
 fn Rehearsal.should_load(self, tile: Tile, edition: Edition) -> Bool {
-  @inventory.needed.get(tile) != edition
-    and @inventory.could_fit(tile, edition.size)
-    and not @tries.has_given_up(tile, edition)
+  turns.should_load(@inventory, @tries, tile, edition)
 }
 
 fn Rehearsal.load(edit self, tile: Tile, edition: Edition) {

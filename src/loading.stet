@@ -6,6 +6,7 @@ import ./inventory { Inventory }
 import ./library { Library }
 import ./link { Ended, Link }
 import ./tries { Tries }
+import ./turns { Loader, Round }
 import ./wire
 
 // How soon a revision on an earlier leg is noticed, while later ones are loading.
@@ -22,6 +23,10 @@ pub fn Loading.new(take inventory: Inventory, deadline: MonotonicTime) -> Loadin
   Loading { inventory, deadline }
 }
 
+Loading is Loader {
+  fn inventory_now(self) -> read Inventory { @inventory }
+}
+
 // Whether this is a true record of what the drone has said.
 pub spec fn Loading.follows(self, link: Link) -> Bool {
   @inventory.corridor.route == link.declared.route
@@ -30,15 +35,14 @@ pub spec fn Loading.follows(self, link: Link) -> Bool {
     and identical(@inventory.held, link.declared.held)
 }
 
-// Gives each tile a turn, beginning with the first leg's. Now and then it goes back over the
-// earlier ones, so that a revision there doesn't wait until later legs have used up the time.
-// forecast.stet rehearses this order, and has to change with it.
+// Gives each tile a turn. Now and then it goes back over the earlier ones, so that a revision there
+// doesn't wait until later legs have used up the time.
 pub fn Loading.load_in_order(edit self, edit link: Link, library: Library) fails Ended | NoAnswer {
   proved require @follows(link)
   claim if succeeds { @follows(link) }
 
-  tiles = @inventory.corridor.tiles.keys()
-  var may_shrink = tiles.filter(tile => @inventory.needed.has(tile)).reversed()
+  tiles = turns.in_order(@inventory)
+  var round = Round(@inventory)
 
   // Making room for a tile that's been given up on would reorder the loads by the drone's pace,
   // which no report can know, so a look back passes over it. This is taken just once because a
@@ -47,7 +51,7 @@ pub fn Loading.load_in_order(edit self, edit link: Link, library: Library) fails
   given_up = @tries.only_given_up()
   var look_back_at = Clock.monotonic() + look_back_period
   for at, tile in tiles {
-    @take_turn(edit link, library, tile, edit may_shrink)
+    @take_turn(edit link, library, tile, edit round)
 
     began = Clock.monotonic()
     if began < look_back_at { continue }
@@ -58,7 +62,7 @@ pub fn Loading.load_in_order(edit self, edit link: Link, library: Library) fails
         continue
       }
 
-      @take_turn(edit link, library, earlier, edit may_shrink)
+      @take_turn(edit link, library, earlier, edit round)
     }
 
     // However long the corridor is, most of the time goes to getting further along it.
@@ -67,26 +71,18 @@ pub fn Loading.load_in_order(edit self, edit link: Link, library: Library) fails
   }
 }
 
-// Loads the tile if it should be. `may_shrink` is a stack of the drone's copies. If the tile
-// doesn't fit, those with smaller revisions are replaced first, or a later leg would get that room.
-fn Loading.take_turn(
-  edit self,
-  edit link: Link,
-  library: Library,
-  tile: Tile,
-  edit may_shrink: List<Tile>,
-) fails Ended | NoAnswer {
+fn Loading.take_turn(edit self, edit link: Link, library: Library, tile: Tile, edit round: Round)
+    fails Ended | NoAnswer {
   proved require @follows(link), @inventory.corridor.tiles.has(tile)
   claim if succeeds { @follows(link) }
   claim identical(@inventory.corridor, old @inventory.corridor)
 
-  edition = @look_at(library, tile) else return
-  while not @inventory.could_fit(tile, edition.size) and may_shrink.pop() is some(other) {
-    revision = @look_at(library, other) else continue
-    if revision.size < @inventory.size_of(other) { @load(edit link, library, other, revision) }
-  }
-
-  @load(edit link, library, tile, edition)
+  round.take_turn(
+    edit self,
+    tile,
+    (loading, next) => loading.look_at(library, next),
+    (edit loading, next, edition) => loading.load(edit link, library, next, edition),
+  )
 }
 
 // Returns none if the time is up, or the tile can't be read. If it's a needed one, the survey in
@@ -109,10 +105,7 @@ spec fn is_still_before(deadline: MonotonicTime) -> Bool {
 }
 
 pub fn Loading.should_load(self, tile: Tile, edition: Edition) -> Bool {
-  @inventory.needed.get(tile) != edition
-    and @inventory.could_fit(tile, edition.size)
-    and not @tries.has_given_up(tile, edition)
-    and @has_time()
+  turns.should_load(@inventory, @tries, tile, edition) and @has_time()
 }
 
 pub fn Loading.has_time(self) -> Bool { Clock.monotonic() < @deadline }
@@ -137,6 +130,9 @@ fn Loading.load(edit self, edit link: Link, library: Library, tile: Tile, expect
   claim before Link.discard(_, _) { is_still_before(old @deadline) }
   claim before Link.load(_, _, _, _) { is_still_before(old @deadline) }
 
+  // The rule on verdicts in main.stet rests on this.
+  claim before Link.send(_, answer) { answer is not :verdict(_, _) }
+
   if not @should_load(tile, expected) { return }
   snapshot = library.read(tile) catch io.Error(problem) {
     Log.line("a tile can't be sent: {problem}")
@@ -144,7 +140,7 @@ fn Loading.load(edit self, edit link: Link, library: Library, tile: Tile, expect
   }
 
   // It may have been revised just now. If a try fails, the next comes before any later tile can
-  // take the time or the room. Each turn gives one order, since the time may run out after any.
+  // take the time or the room. Each pass gives one order, since the time may run out after any.
   while @should_load(tile, snapshot.edition) {
     invariant @follows(link) and identical(@inventory.corridor, old @inventory.corridor)
 
