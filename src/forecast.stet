@@ -1,7 +1,7 @@
 // Works out what loading would do, by rehearsing it on a copy of the drone's inventory.
 import ./corridor { needs }
 import ./coverage { Edition, Editions, holds_current }
-import ./gaps { Gap, Lacking, has_gap }
+import ./gaps { Gap, has_gap }
 import ./geometry { Tile }
 import ./inventory { Inventory }
 import ./tries { Tries }
@@ -20,6 +20,7 @@ type Rehearsal {
   claim every method {
     identical(@inventory.corridor, old @inventory.corridor)
       and identical(@current, old @current)
+      and identical(@tries, old @tries)
       and @loads >= old @loads
       and (@loads > old @loads or identical(@inventory.needed, old @inventory.needed))
   }
@@ -62,6 +63,7 @@ pub fn report(
   while has_time and rehearsal.has_more_to_load() {
     invariant identical(rehearsal.inventory.corridor, inventory.corridor)
       and identical(rehearsal.current, current)
+      and identical(rehearsal.tries, tries)
     invariant rehearsal.loads > 0
       or (rehearsal.loads == 0 and identical(rehearsal.inventory.needed, inventory.needed))
 
@@ -72,7 +74,7 @@ pub fn report(
     loads: rehearsal.loads,
     bytes: rehearsal.bytes,
     discards: rehearsal.discards,
-    gaps: gaps.locate(inventory.corridor, rehearsal.find_lacking()),
+    gaps: gaps.locate(inventory.corridor, gaps.find_lacking(rehearsal.inventory, tries, current)),
   }
 }
 
@@ -82,7 +84,8 @@ fn Rehearsal.discard_outdated(edit self, outdated: Set<Tile>) {
 
 fn Rehearsal.has_more_to_load(self) -> Bool {
   @inventory.corridor.tiles.any(
-    tile => @current.get(tile) is some(edition) and @should_load(tile, edition)
+    tile => @current.get(tile) is some(edition)
+      and turns.should_load(@inventory, @tries, tile, edition)
   )
 }
 
@@ -98,39 +101,12 @@ fn Rehearsal.load_in_order(edit self) {
   }
 }
 
-fn Rehearsal.should_load(self, tile: Tile, edition: Edition) -> Bool {
-  turns.should_load(@inventory, @tries, tile, edition)
-}
-
 fn Rehearsal.load(edit self, tile: Tile, edition: Edition) {
   proved require @inventory.corridor.tiles.has(tile)
 
-  if not @should_load(tile, edition) { return }
+  if not turns.should_load(@inventory, @tries, tile, edition) { return }
   @discards += @inventory.remove_next_spares(tile, edition.size).size
   @inventory.record(tile, edition)
   @loads += 1
   @bytes += edition.size
-}
-
-fn Rehearsal.find_lacking(self) -> Lacking {
-  claim every tile in @inventory.corridor.tiles {
-    result.has(tile) or holds_current(@inventory.needed, @current, tile)
-  }
-
-  claim every tile, reason in result {
-    (reason is :no_copy) == not @current.has(tile)
-      and if reason is :no_time {
-        @inventory.corridor.tiles.has(tile) and @should_load(tile, @current[tile])
-      }
-  }
-
-  var lacking: Lacking = Map()
-  for tile in @inventory.corridor.tiles {
-    if coverage.is_covered(@inventory.needed, @current, tile) { continue }
-    edition = @current.get(tile)
-    is_given_up = edition is some(it) and @tries.has_given_up(tile, it)
-    lacking[tile] = gaps.reason_for(@inventory, tile, edition?.size, is_given_up)
-  }
-
-  lacking
 }

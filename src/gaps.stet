@@ -1,7 +1,10 @@
 // Says why a drone lacks the tiles that it does, and which parts of its route need them.
 import ./corridor { Corridor, Leg, needs }
+import ./coverage { Editions, holds_current }
 import ./geometry { Grid, Point, Tile, Triangle, is_near }
 import ./inventory { Inventory }
+import ./tries { Tries }
+import ./turns
 
 pub table Reason | code: u8 {
   no_copy        | 1
@@ -12,6 +15,31 @@ pub table Reason | code: u8 {
 
 // The corridor's tiles of which a drone has no current copy, with the earlier legs' first.
 pub type Lacking = Map<Tile, Reason>
+
+// What a drone lacks once nothing more can be loaded, for a report or for the log.
+pub fn find_lacking(inventory: Inventory, tries: Tries, current: Editions) -> Lacking {
+  claim every tile in inventory.corridor.tiles {
+    result.has(tile) or holds_current(inventory.needed, current, tile)
+  }
+
+  claim every tile, reason in result {
+    (reason is :no_copy) == not current.has(tile)
+      and if reason is :no_time {
+        inventory.corridor.tiles.has(tile)
+          and turns.should_load(inventory, tries, tile, current[tile])
+      }
+  }
+
+  var lacking: Lacking = Map()
+  for tile in inventory.corridor.tiles {
+    if coverage.is_covered(inventory.needed, current, tile) { continue }
+    edition = current.get(tile)
+    is_given_up = edition is some(it) and tries.has_given_up(tile, it)
+    lacking[tile] = reason_for(inventory, tile, edition?.size, is_given_up)
+  }
+
+  lacking
+}
 
 // Why a tile is lacking once nothing more can be loaded. `size` is that of the server's copy.
 pub fn reason_for(inventory: Inventory, tile: Tile, size: u32?, is_given_up: Bool) -> Reason {

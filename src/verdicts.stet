@@ -59,7 +59,7 @@ pub fn conclude(loading: Loading, link: Link, library: Library) -> Bool fails No
   link.announce(verdict)
   if link.drone.endpoint() is some(drone) {
     // The verdict has been sent, so it's logged even if the server is stopped during this.
-    lacking = find_lacking(loading, library, tiles, current) catch NoAnswer(_) { Map() }
+    lacking = find_reasons(loading, library, tiles, current) catch NoAnswer(_) { Map() }
     Log.line(gaps.with_reasons("{drone}: {verdict}", lacking))
   }
 
@@ -67,21 +67,18 @@ pub fn conclude(loading: Loading, link: Link, library: Library) -> Bool fails No
 }
 
 // `current` is from a survey of just the tiles in `surveyed`, which include all that the drone has.
-fn find_lacking(
+fn find_reasons(
   loading: Loading,
   library: Library,
   surveyed: Set<Tile>,
   current: Editions,
 ) -> Lacking fails NoAnswer {
-  var lacking: Lacking = Map()
+  var lacking = gaps.find_lacking(loading.inventory, loading.tries, current)
+
+  // A tile that the survey left out has been taken for missing, so it needs a look of its own.
   for tile in loading.inventory.corridor.tiles {
-    if not surveyed.has(tile) {
-      lacking[tile] = late_reason(loading, library, tile) catch io.Error(_) { :no_copy }
-    } else if not coverage.is_covered(loading.inventory.needed, current, tile) {
-      edition = current.get(tile)
-      is_given_up = edition is some(it) and loading.tries.has_given_up(tile, it)
-      lacking[tile] = gaps.reason_for(loading.inventory, tile, edition?.size, is_given_up)
-    }
+    if surveyed.has(tile) { continue }
+    lacking[tile] = late_reason(loading, library, tile) catch io.Error(_) { :no_copy }
   }
 
   lacking
