@@ -13,7 +13,9 @@ import ./geometry { Tile }
 import ./hashes { Hashes, Stamp }
 
 pub const max_tile_size = 16 << 20
-const max_tries = 20
+
+// A file that's rewritten during this many reads counts as unreadable.
+const max_interrupted_reads = 20
 
 // A disk's clock may tick as slowly as every two seconds, and a second change within one tick
 // needn't alter the file's stamp. So a hash isn't remembered until its file has been left alone for
@@ -81,11 +83,15 @@ pub fn Library.size(self, tile: Tile) -> u32 fails io.Error | NoAnswer {
 
   @retrying(tile, () => {
     file = file_details.open_regular_file(@path(tile))
-    size = file_details.metadata_of(file).size
-    if size == 0 { fail file.error(:missing) }
-    if size > max_tile_size { fail file.error(:too_large) }
-    u32(size)
+    as_tile_size(file_details.metadata_of(file).size, file)
   })
+}
+
+// A tile has from 1 byte to 16 MiB. An empty file is most likely one that's about to be written.
+fn as_tile_size(size: Int, file: io.File) -> u32 fails io.Error {
+  if size == 0 { fail file.error(:missing) }
+  if size > max_tile_size { fail file.error(:too_large) }
+  u32(size)
 }
 
 fn Library.remembered(self, tile: Tile) -> Edition? fails io.Error {
@@ -106,18 +112,22 @@ pub fn Library.read(self, tile: Tile) -> Snapshot fails io.Error | NoAnswer {
 // open files. Then this makes it again.
 fn Library.retrying<T>(self, tile: Tile, look: fn() -> T fails io.Error | NoAnswer) -> T
     fails io.Error | NoAnswer {
-  var changes = 0, misses = Misses {}
+  var interrupted = 0, misses = Misses {}
   loop {
     if not tasks.yield_now() { fail NoAnswer {} }
     return look() catch io.Error(problem) {
       match problem.reason {
         :too_many => pause(10ms)  // Other sessions are about to close theirs.
         :changed => {
-          changes += 1
-          if changes == max_tries { fail problem }
+          interrupted += 1
+          if interrupted == max_interrupted_reads { fail problem }
           pause(50ms)
         }
-        :denied | :missing => if misses.add_and_believe(@path(tile)) { fail problem }
+        :denied | :missing => {
+          entry = entry_at(@path(tile))
+          misses = misses.with_one_more(entry)
+          if misses.count >= misses_to_believe(entry) { fail problem }
+        }
         else => fail problem
       }
 
@@ -126,18 +136,34 @@ fn Library.retrying<T>(self, tile: Tile, look: fn() -> T fails io.Error | NoAnsw
   }
 }
 
-// How many looks in a row have failed to find a file, and what its name was after each of them.
-data Misses { count: Int = 0, name: Stamp? = none }
+// What the folder has under a tile's name, without following a link.
+type Entry = gone | unknown | present(Stamp)
+
+fn entry_at(path: Path) -> Entry {
+  found = file_details.metadata(path, follow: false) catch _ { return :unknown }
+  if found is some(metadata) { :present(Stamp.of(metadata)) } else { :gone }
+}
+
+// How many looks in a row have failed to find a file, while its entry had this stamp.
+data Misses { count: Int = 0, stamp: Stamp? = none }
+
+// The count starts again if the entry has been replaced.
+fn Misses.with_one_more(self, entry: Entry) -> Misses {
+  match entry {
+    :present(stamp) if @stamp != stamp => Misses { count: 1, stamp }
+    else => Misses { ..self, count: @count + 1 }
+  }
+}
 
 // Links are followed a step at a time, so a file can be denied or missing just because one was
-// replaced between two steps. So unless the name has gone, it has to fail again with the name as it
-// was. If that's too new for its stamp to be trusted, it has to fail many times.
-fn Misses.add_and_believe(edit self, path: Path) -> Bool {
-  @count += 1
-  found = file_details.metadata(path, follow: false) catch _ { return @count >= max_tries }
-  name = Stamp.of(found else return true)
-  if @name != name { self = Misses { count: 1, name } }
-  @count >= if has_settled(name.changed, Clock.now()) { 2 } else { max_tries }
+// replaced between two steps. A second miss with the same stamp rules that out. With no stamp, or
+// one that's too new to be trusted, it takes many.
+fn misses_to_believe(entry: Entry) -> Int {
+  match entry {
+    :gone => 1
+    :present(stamp) if has_settled(stamp.changed, Clock.now()) => 2
+    :present(_) | :unknown => 20
+  }
 }
 
 fn pause(time: Duration) fails NoAnswer {
@@ -157,11 +183,9 @@ fn Library.read_once(self, tile: Tile) -> Snapshot fails io.Error | NoAnswer {
     fail problem
   }
 
-  // An empty file is most likely one that's about to be written.
-  if bytes.is_empty() { fail file.error(:missing) }
-
+  size = as_tile_size(bytes.size, file)
   hash = cores.compute(() => sha256.sha256(bytes)) else fail NoAnswer {}
-  edition = Edition { size: u32(bytes.size), sha256: hash }
+  edition = Edition { size, sha256: hash }
   if has_settled(stamp.changed, opened_at) { Hashes.remember(tile, stamp, edition) }
 
   Snapshot { edition, bytes }

@@ -96,6 +96,18 @@ test "a sound file is found, whatever happens on the way to it" (hiccups: Hiccup
   }
 }
 
+test "a file that's denied is believed after two looks if it has settled, and otherwise after 20" {
+  (age, looks) = each((time_to_settle, 2), (0s, 20))
+  io.make_folders("tiles")
+  io.save("tiles/0_0.tile", "hills")
+  _ = tasks.sleep(age)
+
+  suffer(List.filled(looks - 1, Hiccup.open_denied))
+  expect library().size(tile(0)) == 5
+  suffer(List.filled(looks, Hiccup.open_denied))
+  expect library().size(tile(0)) fails io.Error { reason: :denied, .. }
+}
+
 test "a file that has settled is only read once" {
   io.make_folders("tiles")
   io.save("tiles/0_0.tile", "hills")
