@@ -11,7 +11,7 @@ import ./library { Snapshot }
 import ./plan { Plan }
 import ./declared { Declared, after_load, used_bytes }
 import ./sessions
-import ./wire { Answer, Check, Page, PlanPart, Refusal, Request, Token }
+import ./wire { Answer, Check, Page, Refusal, Request, Token }
 
 const max_silence = 30s
 const max_lifetime = plan.max_pad_time + 1m
@@ -29,7 +29,8 @@ pub unique type Link {
   pub readonly grid: Grid,  // as its welcome gave it
   pub readonly opened_at: MonotonicTime,
   pub readonly order: u32 = 0,  // the number of the latest order, or 0 before the first
-  plan_size: u32 = 0,  // once it's all been received
+  plan_size: u32? = none,  // once a part has given it
+  plan_received: u32 = 0,  // how many of its bytes have come
   pub readonly check_number: u32 = 0,  // the highest that's been answered, or 0 before the first
   report: Report = Report { loads: 0, bytes: 0, discards: 0, gaps: [] },  // for that number
   pub readonly declared: ProofOnly<Declared> = proof_only(declared.nothing_yet()),
@@ -106,6 +107,7 @@ fn Link.receive(self) -> Request fails Ended {
 
 // Returns once the drone has sent its whole plan, and then a check or else DONE 0.
 pub fn Link.receive_plan(edit self) -> (Plan, Check?) fails Ended | Refusal | NoAnswer {
+  require @plan_size is none, @plan_received == 0
   claim if succeeds {
     last Link.receive_parts returned (bytes, _)
       and any plan.parse(input) returned given { input == bytes and identical(result.0, given) }
@@ -114,45 +116,61 @@ pub fn Link.receive_plan(edit self) -> (Plan, Check?) fails Ended | Refusal | No
   claim if succeeds { identical(@declared, declared.from_plan(result.0)) }
 
   (bytes, check) = @receive_parts()
-  @plan_size = u32(bytes.size)
   given = cores.compute(() => plan.parse(bytes)) else fail NoAnswer {}
   @declared = proof_only(declared.from_plan(given))
   (given, check)
 }
 
-fn Link.receive_parts(self) -> (List<u8>, Check?) fails Ended | Refusal {
+// Returns the next check, or none at DONE 0. It's for after `receive_plan`, so no bytes are new.
+pub fn Link.wait_for_start(edit self) -> Check? fails Ended | Refusal {
+  claim if succeeds { has_just_asked(result) }
+
+  @receive_parts().1
+}
+
+// Answers parts of the plan until it has all come, and the drone sends a check or else DONE 0.
+// Returns the bytes that were new, and that check.
+fn Link.receive_parts(edit self) -> (List<u8>, Check?) fails Ended | Refusal {
   claim if succeeds {
-    Link.receive returned :plan_part(_) and has_just_asked(result.1)
+    has_just_asked(result.1) and (old @plan_size is not none or Link.receive returned :plan_part(_))
   }
 
   // Every byte came in a part, and is where that part said. Every part agrees that none is missing.
   claim if succeeds {
     every at, byte in result.0 {
-      any Link.receive returned :plan_part(part) { part.bytes.get(at - part.offset) == byte }
+      any Link.receive returned :plan_part(part) {
+        part.bytes.get(old @plan_received + at - part.offset) == byte
+      }
     }
   }
 
   claim if succeeds {
     every Link.receive returned request {
-      if request is :plan_part(part) { part.total == result.0.size }
+      if request is :plan_part(part) { part.total == old @plan_received + result.0.size }
     }
   }
 
-  var bytes = List<u8>(), total: u32? = none
+  var bytes = List<u8>()
   loop {
+    invariant @plan_received == old @plan_received + bytes.size
     invariant every Link.receive returned request {
-      if request is :plan_part(part) { total == part.total }
+      if request is :plan_part(part) { @plan_size == part.total }
     }
 
     match @receive() {
       :plan_part(part) => {
-        require_size(part, total)
-        total = part.total
-        if part.offset == bytes.size { bytes.extend(part.bytes) }
-        @send(:plan_received(u32(bytes.size)))
+        if part.total > max_plan_size { fail :too_large }
+        if @plan_size is some(size) and size != part.total { fail :bad_plan }
+        @plan_size = part.total
+        if part.offset == @plan_received {
+          bytes.extend(part.bytes)
+          @plan_received += u32(part.bytes.size)
+        }
+
+        @send(:plan_received(@plan_received))
       }
-      :done(0, _) => if total == u32(bytes.size) { return (bytes, none) }
-      :check(check) => if total == u32(bytes.size) { return (bytes, check) }
+      :done(0, _) => if @plan_size == @plan_received { return (bytes, none) }
+      :check(check) => if @plan_size == @plan_received { return (bytes, check) }
       else => {}
     }
   }
@@ -162,30 +180,6 @@ fn Link.receive_parts(self) -> (List<u8>, Check?) fails Ended | Refusal {
 spec fn has_just_asked(check: Check?) -> Bool {
   last Link.receive returned request
     and if check is some(it) { request == :check(it) } else { request is :done(0, _) }
-}
-
-// `total` is the plan's size, if an earlier part has given it.
-fn require_size(part: PlanPart, total: u32?) fails Refusal {
-  if part.total > max_plan_size { fail :too_large }
-  if total is some(size) and size != part.total { fail :bad_plan }
-}
-
-// Returns the next check, or none at DONE 0. Until then, a part of the plan gets the answer that it
-// would have had before any check.
-pub fn Link.wait_for_start(self) -> Check? fails Ended | Refusal {
-  claim if succeeds { has_just_asked(result) }
-
-  loop {
-    match @receive() {
-      :plan_part(part) => {
-        require_size(part, @plan_size)
-        @send(:plan_received(@plan_size))
-      }
-      :done(0, _) => return none
-      :check(check) => return check
-      else => {}
-    }
-  }
 }
 
 pub fn Link.keep_report(edit self, number: u32, take report: Report) {

@@ -54,7 +54,6 @@ claim never uses Link.send except [
   Link.receive_parts,
   Link.refuse,
   Link.send_page,
-  Link.wait_for_start,
 ]
 
 // **A shortage of open files never counts as a missing tile,** by the claims of these three.
