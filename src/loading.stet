@@ -51,11 +51,15 @@ pub fn Loading.load_in_order(edit self, edit link: Link, library: Library) fails
   given_up = @tries.only_given_up()
   var look_back_at = Clock.monotonic() + look_back_period
   for at, tile in tiles {
+    invariant @follows(link) and identical(@inventory.corridor, old @inventory.corridor)
+
     @take_turn(edit link, library, tile, edit round)
 
     began = Clock.monotonic()
     if began < look_back_at { continue }
     for earlier in tiles[..=at] {
+      invariant @follows(link) and identical(@inventory.corridor, old @inventory.corridor)
+
       if given_up.has_tried(earlier)
           and @look_at(library, earlier) is some(edition)
           and given_up.has_given_up(earlier, edition) {

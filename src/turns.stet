@@ -18,7 +18,11 @@ pub fn Round.new(inventory: Inventory) -> Round {
 }
 
 // The earliest legs' tiles get the first turns.
-pub fn in_order(inventory: Inventory) -> List<Tile> { inventory.corridor.tiles.keys() }
+pub fn in_order(inventory: Inventory) -> List<Tile> {
+  claim every tile in result { inventory.corridor.tiles.has(tile) }
+
+  inventory.corridor.tiles.keys()
+}
 
 // If the tile doesn't fit, copies with smaller revisions are replaced first, or a later leg would
 // get that room. `look_at` finds a tile's current edition, and `load` loads it if it should.
