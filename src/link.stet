@@ -131,6 +131,7 @@ pub fn Link.wait_for_start(edit self) -> Check? fails Ended | Refusal {
 // Answers parts of the plan until it has all come, and the drone sends a check or else DONE 0.
 // Returns the bytes that were new, and that check.
 fn Link.receive_parts(edit self) -> (List<u8>, Check?) fails Ended | Refusal {
+  claim before Link.send(_, answer) { answer is :plan_received(_) }
   claim if succeeds {
     has_just_asked(result.1) and (old @plan_size is not none or Link.receive returned :plan_part(_))
   }
@@ -191,6 +192,8 @@ pub fn Link.keep_report(edit self, number: u32, take report: Report) {
 
 // A check with an earlier number gets no answer, since its report has gone.
 pub fn Link.send_page(self, check: Check) {
+  claim before Link.send(_, answer) { answer is :report(_) }
+
   if check.number == @check_number { @send(:report(check.page_of(@report))) }
 }
 
@@ -274,7 +277,11 @@ fn Link.reply_to(self, latest: Answer) -> Request fails Ended {
   }
 }
 
-pub fn Link.announce(self, verdict: Verdict) { @send(:verdict(@order, verdict)) }
+pub fn Link.announce(self, verdict: Verdict) {
+  claim before Link.send(_, answer) { answer is :verdict(_, _) }
+
+  @send(:verdict(@order, verdict))
+}
 
 // After a verdict, returns the next check, or none when the drone asks for its next order again.
 pub fn Link.wait_for_repeat(self) -> Check? fails Ended {
@@ -289,6 +296,8 @@ pub fn Link.wait_for_repeat(self) -> Check? fails Ended {
 
 // Gives this answer to everything, until the session ends.
 pub fn Link.refuse(self, reason: Refusal) fails Ended {
+  claim before Link.send(_, answer) { answer is :refused(_) }
+
   loop {
     @send(:refused(reason))
     _ = @receive()

@@ -46,7 +46,7 @@ claim never uses Link.announce except [verdicts.conclude]
 claim never uses Link.discard except [Loading.load, outdated.discard]
 claim never uses Link.load except [Loading.load]
 
-// A new way to give an order would get round the claims above, so each sender is listed here.
+// Each of these claims which answers it sends, so there's no other way to give an order.
 claim never uses Link.send except [
   Link.announce,
   Link.discard,
