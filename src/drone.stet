@@ -1,5 +1,6 @@
-// A simulated drone, for the tests and for the scripts in test/. It isn't part of the server. It's
-// written from PROTOCOL.md, and shares no code with the server, so that each checks the other.
+// A simulated drone, for the tests, the scripts in test/ and the example. It isn't part of the
+// server. It's written from PROTOCOL.md, and shares no code with the server, so that each checks
+// the other.
 import crc
 import cursor { Cursor }
 import sha256

@@ -1,4 +1,5 @@
-// What the scripts share: the built server, its folder of tiles, and a drone's radio.
+// What the scripts and the example share: the built server, its folder of tiles, and a drone's
+// radio.
 import exec
 import io
 import net
