@@ -58,6 +58,7 @@ pub fn Loading.load_in_order(edit self, edit link: Link, library: Library) fails
     began = Clock.monotonic()
     if began < look_back_at { continue }
     for earlier in tiles[..=at] {
+      // The prover can find this, but only by a long search.
       invariant @follows(link) and identical(@inventory.corridor, old @inventory.corridor)
 
       if given_up.has_tried(earlier)

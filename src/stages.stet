@@ -46,7 +46,7 @@ fn accept_plan(edit link: Link, library: Library, clears_outdated: Bool) -> Load
   prove identical(loading.inventory.held, link.declared.held)
   var next = first_check
   while next is some(check) {
-    invariant loading.follows(link)
+    invariant loading.follows(link)  // A check changes neither side.
 
     checks.answer(loading, edit link, library, check, counts_outdated: clears_outdated)
     next = link.wait_for_start()
